@@ -1,0 +1,16 @@
+import keys
+import server/scenarios
+import ./scene { add_gauge, admin, test_keys, with_server }
+
+with scenarios
+with Keys, keys.KeyChecks = test_keys()
+
+test "only an admin hands out tokens, and a new token ends the last one" {
+  with_server(() => {
+    tess = scene.add_account("tess", :technician)
+    expect add_gauge(tess, "Mill Creek", 5).status() == 201
+    expect tess.post("/accounts/2/token", "").status() == 403
+    expect admin().post("/accounts/2/token", "").status() == 201
+    expect add_gauge(tess, "Ridge", 5).status() == 401
+  })
+}

@@ -1,0 +1,25 @@
+// Technicians register rain gauges.
+import error
+import json { Json }
+import sql { Row }
+import server/db { Tx }
+import server/http { Created }
+import server/row_ids { Id }
+import server/verbs { Verbs }
+import ./access { Gauges, Technician }
+import ./names { Name }
+import ./units { Interval }
+
+pub fn add_routes(edit router: http.Router<Text>) { router.change("POST /gauges", add_gauge) }
+
+pub data Gauge is Json, Row { id: Id<Gauges>, name: Text, interval_minutes: Interval }
+data NewGauge is Json { name: Name, interval_minutes: Interval }
+
+fn add_gauge(technician: Technician, edit tx: Tx, new: NewGauge) -> Created<Gauge> {
+  added = tx.execute_one<Gauge>("""
+    insert into {technician.gauges()} (name, interval_minutes)
+    values ({new.name}, {new.interval_minutes})
+    on conflict do nothing returning *
+    """)
+  Created(added else fail error.conflict("Another gauge has that name.", code: "name_taken"))
+}

@@ -1,0 +1,8 @@
+// The quantities that the service works with. None is a float, so its arithmetic is exact.
+
+pub const minutes_per_day = 1440
+
+// The minutes that each of a gauge's readings covers.
+pub type Interval = Int
+  where 1 <= it <= minutes_per_day and minutes_per_day % it == 0,
+    "must divide a day's 1440 minutes evenly"
