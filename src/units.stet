@@ -6,3 +6,7 @@ pub const minutes_per_day = 1440
 pub type Interval = Int
   where 1 <= it <= minutes_per_day and minutes_per_day % it == 0,
     "must divide a day's 1440 minutes evenly"
+
+// The rain in one reading, in tenths of a millimeter. A reading covers a day at most, and the
+// wettest day ever measured had 1825 mm.
+pub type Tenths = Int where 0 <= it <= 20_000
