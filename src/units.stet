@@ -10,3 +10,10 @@ pub type Interval = Int
 // The rain in one reading, in tenths of a millimeter. A reading covers a day at most, and the
 // wettest day ever measured had 1825 mm.
 pub type Tenths = Int where 0 <= it <= 20_000
+
+// The rain in a window, which has a day's readings at most.
+pub type TotalTenths = Int where 0 <= it <= 20_000 * minutes_per_day
+
+// The average number of years between storms of some size. Every year has a heaviest storm, so
+// yearly maxima can only tell of periods that are longer than a year.
+pub type ReturnPeriod = Int where it >= 2
