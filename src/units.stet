@@ -11,7 +11,10 @@ pub type Interval = Int
 // wettest day ever measured had 1825 mm.
 pub type Tenths = Int where 0 <= it <= 20_000
 
-// The rain in a window, which has a day's readings at most.
+// The number of readings in a window, which lasts a day at most.
+pub type Width = Int where 1 <= it <= minutes_per_day
+
+// The rain in a window, in tenths of a millimeter.
 pub type TotalTenths = Int where 0 <= it <= 20_000 * minutes_per_day
 
 // The average number of years between storms of some size. Every year has a heaviest storm, so

@@ -1,23 +1,21 @@
 // Finds the heaviest burst in a run of consecutive readings, in which none marks a gap.
-import ./units { Tenths }
+import ./units { Tenths, TotalTenths, Width }
 
 // `start` is the position of the window's first reading.
-pub data Burst { start: Size, tenths: Int }
+pub data Burst { start: Size, tenths: TotalTenths }
 
 // True if there are `width` readings from `start` on, with none missing.
-spec fn is_whole(readings: [Tenths?], start: Int, width: Int) -> Bool {
+pub spec fn is_whole(readings: [Tenths?], start: Int, width: Int) -> Bool {
   0 <= start
     and start + width <= readings.size
     and every at in start..start + width { readings[at] is not none }
 }
 
-spec fn rain_in(readings: [Tenths?]) -> Int { readings.sum(reading => reading else 0) }
+pub spec fn rain_in(readings: [Tenths?]) -> Int { readings.sum(reading => reading else 0) }
 
 // Returns the wettest window of `width` readings that has no gap, or the earliest if they tie.
 // Returns none if every window has a gap.
-pub fn heaviest(readings: [Tenths?], width: Size) -> Burst? {
-  require width >= 1
-
+pub fn heaviest(readings: [Tenths?], width: Width) -> Burst? {
   // The burst bridges no gap, and its total is exact.
   claim if result is some(burst) {
     is_whole(readings, burst.start, width)

@@ -12,9 +12,9 @@ test "a dry record has a burst of nothing, and the earliest wins a tie" {
   expect heaviest([none, 0, 0, 0], 2) == Burst { start: 1, tenths: 0 }
 }
 
-type Width = Int where 1 <= it <= 5
+type NarrowWidth = Int where 1 <= it <= 5
 
-test "agrees with adding up every window" (readings: List<Tenths?>, width: Width) {
+test "agrees with adding up every window" (readings: List<Tenths?>, width: NarrowWidth) {
   var bursts = List<Burst>()
   for start in 0..readings.size {
     present = readings[start..].first_items(width).filter_map(reading => reading)

@@ -1,0 +1,118 @@
+// A gauge's record, year by year: how complete each year is, and its heaviest bursts.
+import json { Json }
+import time { Year }
+import ./frequency
+import ./units { Interval, ReturnPeriod, Tenths, TotalTenths, Width, minutes_per_day }
+import ./windows { Burst }
+
+const max_missing_percent = 10
+
+pub fn readings_per_day(interval: Interval) -> Width { minutes_per_day / interval }
+
+pub fn readings_per_year(year: Year, interval: Interval) -> Size {
+  claim result * interval == (if time.is_leap_year(year) { 366 } else { 365 }) * 24 * 60
+
+  days = if time.days_in_month(year, 2) == 29 { 366 } else { 365 }
+  days * readings_per_day(interval)
+}
+
+// `bursts` has the heaviest window of one reading, then of two, and so on up to a day. It stops
+// short if the year has no longer window without a gap.
+pub data YearSummary { year: Year, readings: Size = 0, bursts: List<Burst> = [] }
+
+// `readings` has all of the year's, and then the next day's. A window belongs to the year that it
+// starts in, so a storm on New Year's Eve isn't cut in two.
+pub fn heaviest_in_year(readings: [Tenths?], year_size: Size, width: Width) -> Burst? {
+  require year_size + width - 1 <= readings.size
+
+  claim if result is some(burst) {
+    burst.start < year_size
+      and windows.is_whole(readings, burst.start, width)
+      and burst.tenths == windows.rain_in(readings[burst.start..burst.start + width])
+  }
+
+  claim every start in 0..year_size {
+    if windows.is_whole(readings, start, width) {
+      result is some(burst) and windows.rain_in(readings[start..start + width]) <= burst.tenths
+    }
+  }
+
+  windows.heaviest(readings[..year_size + width - 1], width)
+}
+
+pub fn YearSummary.burst(self, width: Width) -> Burst? { @bursts.get(width - 1) }
+
+pub data History { interval: Interval, years: List<YearSummary> }
+
+// `stored` has the years with any readings, in order. This adds the empty years between them, so
+// that those are listed as excluded too.
+pub fn History.new(interval: Interval, take stored: List<YearSummary>) -> History {
+  var years = List<YearSummary>()
+  for summary in take stored {
+    if years.last()?.year is some(previous) {
+      for year in previous + 1..summary.year { years.push(YearSummary { year }) }
+    }
+
+    years.push(summary)
+  }
+
+  History { interval, years }
+}
+
+pub data Coverage is Json { year: Year, expected_readings: Size, missing_readings: Int }
+
+fn History.coverage(self, summary: YearSummary) -> Coverage {
+  expected_readings = readings_per_year(summary.year, @interval)
+  Coverage {
+    year: summary.year,
+    expected_readings,
+    missing_readings: expected_readings - summary.readings,
+  }
+}
+
+fn History.is_usable(self, summary: YearSummary) -> Bool {
+  // It takes nine readings out of ten.
+  claim result == (10 * summary.readings >= 9 * readings_per_year(summary.year, @interval))
+
+  coverage = @coverage(summary)
+  coverage.missing_readings * 100 <= coverage.expected_readings * max_missing_percent
+}
+
+pub fn History.usable_years(self) -> List<Coverage> {
+  @years.filter_map(summary => if @is_usable(summary) { @coverage(summary) } else { none })
+}
+
+pub fn History.excluded_years(self) -> List<Coverage> {
+  claim every summary in @years { @is_usable(summary) or result.has(@coverage(summary)) }
+
+  @years.filter_map(summary => if @is_usable(summary) { none } else { @coverage(summary) })
+}
+
+pub data Maximum { year: Year, burst: Burst }
+
+// Returns the heaviest burst of each usable year that has a window of this width.
+pub fn History.maxima(self, width: Width) -> List<Maximum> {
+  claim every maximum in result {
+    any summary in @years {
+      @is_usable(summary) and summary.year == maximum.year and summary.burst(width) == maximum.burst
+    }
+  }
+
+  claim result.size
+    == @years.count(summary => @is_usable(summary) and summary.burst(width) is not none)
+
+  @years.filter_map(summary => {
+    if not @is_usable(summary) { return none }
+    Maximum { year: summary.year, burst: try summary.burst(width) }
+  })
+}
+
+// Returns the depth that recurs every `period` years, or none if the record can't support that.
+pub fn History.design_depth(self, width: Width, period: ReturnPeriod) -> TotalTenths? {
+  claim (result is none) == (period > @maxima(width).size)
+
+  // Excluded years never make a record seem long enough.
+  claim if result is not none { period <= @years.count(summary => @is_usable(summary)) }
+
+  frequency.estimate(@maxima(width).map(maximum => maximum.burst.tenths), period)
+}

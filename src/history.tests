@@ -1,0 +1,49 @@
+fn daily_year(year: Year, readings: Size, wettest_day: TotalTenths) -> YearSummary {
+  YearSummary { year, readings, bursts: [Burst { start: 0, tenths: wettest_day }] }
+}
+
+expect readings_per_year(2023, 5) == 105_120
+expect readings_per_year(2000, 1440) == 366 and readings_per_year(1900, 1440) == 365
+
+test "a year may miss exactly a tenth of its readings, and no more" {
+  history = History(60, [
+    YearSummary { year: 2021, readings: 8760 - 876 },
+    YearSummary { year: 2022, readings: 8760 - 877 },
+  ])
+  expect history.usable_years().map(coverage => coverage.year) == [2021]
+  expect history.excluded_years()
+    == [Coverage { year: 2022, expected_readings: 8760, missing_readings: 877 }]
+}
+
+test "years with no readings at all are listed as excluded" {
+  history = History(1440, [daily_year(2018, 365, 10), daily_year(2021, 365, 20)])
+  expect history.excluded_years().map(coverage => (coverage.year, coverage.missing_readings))
+    == [(2019, 365), (2020, 366)]
+  expect History(1440, []).excluded_years() == []
+}
+
+test "an excluded year neither feeds an estimate nor lengthens the record" {
+  history = History(1440, [
+    daily_year(2021, 365, 100),
+    daily_year(2022, 300, 9000),
+    daily_year(2023, 365, 200),
+  ])
+  expect history.design_depth(1, 2) == 150
+  expect history.design_depth(1, 3) is none
+}
+
+test "a year with no whole window of some width doesn't count for that width" {
+  (short, long) = (Burst { start: 0, tenths: 10 }, Burst { start: 0, tenths: 15 })
+  history = History(60, [
+    YearSummary { year: 2021, readings: 8760, bursts: [short, long] },
+    YearSummary { year: 2022, readings: 8000, bursts: [short] },
+  ])
+  expect history.design_depth(1, 2) == 10
+  expect history.design_depth(2, 2) is none
+}
+
+test "a window may end in the next year, but not start there" {
+  readings: List<Tenths?> = [0, 0, 5, 7, 90]
+  expect heaviest_in_year(readings, 3, 1) == Burst { start: 2, tenths: 5 }
+  expect heaviest_in_year(readings, 3, 2) == Burst { start: 2, tenths: 12 }
+}
