@@ -20,3 +20,6 @@ pub type TotalTenths = Int where 0 <= it <= 20_000 * minutes_per_day
 // The average number of years between storms of some size. Every year has a heaviest storm, so
 // yearly maxima can only tell of periods that are longer than a year.
 pub type ReturnPeriod = Int where it >= 2
+
+// A depth of rain as callers write it.
+pub type Millimeters = Decimal(1)
