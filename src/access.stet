@@ -89,4 +89,11 @@ pub Gauges is row_ids.Table {
   fn column() -> row_ids.Column { Gauges.whole().ids_in("id") }
 }
 
+pub fn gauges() -> sql.Rows<Gauges> { Gauges.rows().read_only() }
 pub fn Technician.gauges(self) -> sql.Writable<Gauges, sql.Everyone> { Gauges.rows() }
+
+pub type Days {}
+Days is tables.Shared { name = "gauge_day" }
+
+pub fn days() -> sql.Rows<Days> { Days.rows().read_only() }
+pub fn Technician.days(self) -> sql.Writable<Days, sql.Everyone> { Days.rows() }

@@ -34,5 +34,15 @@ pub Migrations is db.Schema {
         create unique index gauge_name on gauge (lower(name))
         """,
     ),
+    db.step(
+      "create_gauge_day",
+      """
+        create table gauge_day (
+          gauge_id bigint not null references gauge,
+          day date not null,
+          tenths integer[] not null,
+          primary key (gauge_id, day))
+        """,
+    ),
   ]
 }

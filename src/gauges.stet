@@ -2,17 +2,30 @@
 import error
 import json { Json }
 import sql { Row }
-import server/db { Tx }
-import server/http { Created }
+import server/db { Page, Tx }
+import server/http { Created, SignedIn }
+import server/owned
 import server/row_ids { Id }
 import server/verbs { Verbs }
 import ./access { Gauges, Technician }
 import ./names { Name }
 import ./units { Interval }
 
-pub fn add_routes(edit router: http.Router<Text>) { router.change("POST /gauges", add_gauge) }
+pub fn add_routes(edit router: http.Router<Text>) {
+  router.read("GET /gauges", list_gauges)
+  router.change("POST /gauges", add_gauge)
+}
 
 pub data Gauge is Json, Row { id: Id<Gauges>, name: Text, interval_minutes: Interval }
+
+pub fn find(edit tx: Tx, id: Id<Gauges>) -> Gauge {
+  error.found(tx.find<Gauge>(access.gauges(), id))
+}
+
+fn list_gauges(_: SignedIn<Text>, paging: owned.Wanted<100>) -> Page<Gauge> {
+  db.page<Gauge>(access.gauges(), "id", paging.page())
+}
+
 data NewGauge is Json { name: Name, interval_minutes: Interval }
 
 fn add_gauge(technician: Technician, edit tx: Tx, new: NewGauge) -> Created<Gauge> {

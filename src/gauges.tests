@@ -18,5 +18,6 @@ test "a technician adds a gauge, whose interval divides a day" {
 
     expect scene.add_gauge(admin(), "Ridge", 5).status() == 403
     expect scene.add_gauge(anonymous(), "Ridge", 5).status() == 401
+    expect tess.get("/gauges").int_at("items.size") == 1
   })
 }

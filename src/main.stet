@@ -12,10 +12,12 @@ import ./access { Role }
 import ./accounts
 import ./database
 import ./gauges
+import ./readings
 
 fn add_routes(edit router: http.Router<Text>) {
   accounts.add_routes(edit router)
   gauges.add_routes(edit router)
+  readings.add_routes(edit router)
   router.health("/healthz", () => true)
 }
 

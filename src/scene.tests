@@ -34,3 +34,9 @@ pub fn add_gauge(client: TestClient, name: Str, interval_minutes: Int) -> Reply 
   body = json.object().put("name", name).put("interval_minutes", interval_minutes).finish()
   client.post("/gauges", body)
 }
+
+// Loads a file that has a header, and then these lines.
+pub fn upload(client: TestClient, gauge_id: Int, lines: Str, replaces: Bool = false) -> Reply {
+  query = if replaces { "?replace=true" } else { "" }
+  client.post("/gauges/{gauge_id}/readings{query}", "starts_at,depth_mm\n{lines}", :text)
+}

@@ -1,0 +1,118 @@
+// Technicians load and correct a gauge's readings.
+import error
+import json { Json }
+import sql { Row }
+import time { Date }
+import server/db { Tx }
+import server/http { SignedIn }
+import server/row_ids { Id }
+import server/verbs { Verbs }
+import ./access { Gauges, Technician }
+import ./gauges { Gauge }
+import ./history
+import ./reading_file { Reading }
+import ./units { Millimeters, Tenths }
+
+pub fn add_routes(edit router: http.Router<Text>) {
+  router.with(http.Options { max_body: 40 << 20, cpu: 60s, time_limit: 2m }, group => {
+    group.change("POST /gauges/:id/readings", load)
+  })
+
+  router.query("GET /gauges/:id/readings/:day", show_day)
+}
+
+// One of a gauge's days. A row for each reading would make a long record slow to save and to read.
+data Day is Row { gauge_id: Id<Gauges>, day: Date, tenths: List<Tenths?> }
+
+fn Day.empty(gauge: Gauge, day: Date) -> Day {
+  missing: Tenths? = none
+  tenths = List.filled(history.readings_per_day(gauge.interval_minutes), missing)
+  Day { gauge_id: gauge.id, day, tenths }
+}
+
+type Change = added | replaced | unchanged | refused
+
+fn Day.put(edit self, reading: Reading, may_replace: Bool) -> Change {
+  require reading.slot < @tenths.size
+
+  claim @tenths.size == (old @tenths).size
+  claim (result is not :refused) == (@tenths[reading.slot] == reading.tenths)
+
+  // No stored reading is lost unless that was asked for, and no other reading is ever touched.
+  claim every slot, before in old @tenths {
+    @tenths[slot] == before or (slot == reading.slot and (may_replace or before is none))
+  }
+
+  stored = @tenths[reading.slot]
+  if stored == reading.tenths { return :unchanged }
+  if stored is not none and not may_replace { return :refused }
+
+  @tenths[reading.slot] = reading.tenths
+  if stored is none { :added } else { :replaced }
+}
+
+data LoadOptions is http.Query { replace: Bool = false }
+data Loaded is Json { added: Int = 0, replaced: Int = 0, unchanged: Int = 0 }
+
+fn load(
+  technician: Technician,
+  edit tx: Tx,
+  id: Id<Gauges>,
+  options: LoadOptions,
+  file: http.Body,
+) -> Loaded {
+  // The lock has a gauge's loads take turns, so that one doesn't do all of its work and then lose.
+  gauge = error.found(tx.find_for_update<Gauge>(technician.gauges(), id))
+  readings = reading_file.parse(file.bytes, gauge.interval_minutes, Clock.now())
+
+  var dates = readings.map(reading => reading.day)
+  dates.dedup()
+  stored = tx.all<Day>(
+    "select * from {access.days()} where gauge_id = {id} and day = any({dates}::date[])"
+  )
+
+  var days = Map.of(stored, day => (day.day, day)), changed = Set<Date>(), loaded = Loaded {}
+  for reading in readings {
+    edit day = days.get_or_insert_by(reading.day, () => Day.empty(gauge, reading.day))
+    change = day.put(reading, options.replace)
+    match change {
+      :added => loaded.added += 1
+      :replaced => loaded.replaced += 1
+      :unchanged => loaded.unchanged += 1
+      :refused => fail differs(reading.starts_at(gauge.interval_minutes))
+    }
+
+    if change is not :unchanged { changed.add(reading.day) }
+  }
+
+  _ = tx.insert_all(
+    technician.days(),
+    days.values().filter(day => changed.has(day.day)),
+    on_conflict: "(gauge_id, day) do update set tenths = excluded.tenths",
+  )
+  loaded
+}
+
+fn differs(starts_at: Moment) -> error.Error {
+  error.conflict(
+    "A different reading is stored for {starts_at}. To correct it, add ?replace=true.",
+    code: "reading_differs",
+  )
+}
+
+data ShownReading { starts_at: Moment, depth_mm: Millimeters? }
+ShownReading is Json { writes_null = true }
+
+fn show_day(_: SignedIn<Text>, edit tx: Tx, id: Id<Gauges>, day: Date) -> List<ShownReading> {
+  gauge = gauges.find(edit tx, id)
+  stored = tx.one<Day>("select * from {access.days()} where gauge_id = {id} and day = {day}")
+    else Day.empty(gauge, day)
+
+  List.filled_by(stored.tenths.size, slot => {
+    reading = Reading { day, slot, tenths: stored.tenths[slot] }
+    ShownReading {
+      starts_at: reading.starts_at(gauge.interval_minutes),
+      depth_mm: reading.tenths.map(tenths => Millimeters.units(tenths)),
+    }
+  })
+}

@@ -1,0 +1,70 @@
+import keys
+import tasks
+import server/scenarios { TestClient }
+import ./scene { test_keys, upload, with_server }
+
+with scenarios
+with Keys, keys.KeyChecks = test_keys()
+
+// Adds gauge 1, which is read every six hours.
+fn set_up() -> TestClient {
+  tess = scene.add_account("tess", :technician)
+  expect scene.add_gauge(tess, "Mill Creek", 360).status() == 201
+  tess
+}
+
+fn depths(client: TestClient) -> Text {
+  reply = client.get("/gauges/1/readings/2020-06-01")
+  List.filled_by(4, slot => reply.json_at("{slot}.depth_mm")).join(" ")
+}
+
+test "files fill in a day, and sending one again changes nothing" {
+  with_server(() => {
+    tess = set_up()
+    expect depths(tess) == "null null null null"
+
+    lines = "2020-06-01T00:00:00Z,0\n2020-06-01T12:00:00Z,4.1\n"
+    expect upload(tess, 1, lines).body == `{"added":2,"replaced":0,"unchanged":0}`
+    expect upload(tess, 1, lines).body == `{"added":0,"replaced":0,"unchanged":2}`
+    expect upload(tess, 1, "2020-06-01T18:00:00Z,0.2").int_at("added") == 1
+    expect depths(tess) == "0.0 null 4.1 0.2"
+
+    expect upload(tess, 2, lines).status() == 404
+    expect tess.get("/gauges/2/readings/2020-06-01").status() == 404
+  })
+}
+
+test "a file with a bad or a conflicting line saves nothing" {
+  with_server(() => {
+    tess = set_up()
+    expect upload(tess, 1, "2020-06-01T12:00:00Z,4.1").status() == 200
+
+    good = "2020-06-01T00:00:00Z,1\n"
+    expect upload(tess, 1, "{good}2020-06-01T06:00:00Z,-1").status() == 400
+    expect upload(tess, 1, "{good}2020-06-01T12:00:00Z,4.2").text_at("code") == "reading_differs"
+    expect upload(tess, 1, "{good}2020-06-01T12:00:00Z,").text_at("code") == "reading_differs"
+    expect depths(tess) == "null null 4.1 null"
+  })
+}
+
+test "a technician who asks can correct or withdraw a reading" {
+  with_server(() => {
+    tess = set_up()
+    _ = upload(tess, 1, "2020-06-01T00:00:00Z,1\n2020-06-01T06:00:00Z,2\n2020-06-01T12:00:00Z,3")
+    reply = upload(tess, 1, "2020-06-01T00:00:00Z,\n2020-06-01T06:00:00Z,2.5", replaces: true)
+    expect reply.body == `{"added":0,"replaced":2,"unchanged":0}`
+    expect depths(tess) == "null 2.5 3.0 null"
+  })
+}
+
+test "files that are loaded at once don't lose each other's readings" {
+  with_server(() => {
+    tess = set_up()
+    statuses = tasks.map_index(4, i => {
+      upload(tess, 1, "2020-06-01T{(i * 6).zero_pad(2)}:00:00Z,{i}").status()
+    })
+
+    expect statuses == [200, 200, 200, 200]
+    expect depths(tess) == "0.0 1.0 2.0 3.0"
+  })
+}
