@@ -97,3 +97,9 @@ Days is tables.Shared { name = "gauge_day" }
 
 pub fn days() -> sql.Rows<Days> { Days.rows().read_only() }
 pub fn Technician.days(self) -> sql.Writable<Days, sql.Everyone> { Days.rows() }
+
+pub type Years {}
+Years is tables.Shared { name = "gauge_year" }
+
+pub fn years() -> sql.Rows<Years> { Years.rows().read_only() }
+pub fn Technician.years(self) -> sql.Writable<Years, sql.Everyone> { Years.rows() }

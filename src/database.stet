@@ -44,5 +44,18 @@ pub Migrations is db.Schema {
           primary key (gauge_id, day))
         """,
     ),
+    db.step(
+      "create_gauge_year",
+      """
+        create table gauge_year (
+          gauge_id bigint not null references gauge,
+          year integer not null,
+          readings integer not null check (readings > 0),
+          burst_starts integer[] not null,
+          burst_tenths integer[] not null,
+          check (cardinality(burst_starts) = cardinality(burst_tenths)),
+          primary key (gauge_id, year))
+        """,
+    ),
   ]
 }

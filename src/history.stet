@@ -88,6 +88,13 @@ pub fn History.excluded_years(self) -> List<Coverage> {
   @years.filter_map(summary => if @is_usable(summary) { none } else { @coverage(summary) })
 }
 
+// Returns the usable years whose gaps are so frequent that every window of this width has one.
+pub fn History.years_without_window(self, width: Width) -> List<Year> {
+  @years.filter_map(summary => {
+    if @is_usable(summary) and summary.burst(width) is none { summary.year } else { none }
+  })
+}
+
 pub data Maximum { year: Year, burst: Burst }
 
 // Returns the heaviest burst of each usable year that has a window of this width.

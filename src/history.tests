@@ -40,6 +40,7 @@ test "a year with no whole window of some width doesn't count for that width" {
   ])
   expect history.design_depth(1, 2) == 10
   expect history.design_depth(2, 2) is none
+  expect history.years_without_window(1) == [] and history.years_without_window(2) == [2022]
 }
 
 test "a window may end in the next year, but not start there" {

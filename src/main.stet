@@ -12,12 +12,14 @@ import ./access { Role }
 import ./accounts
 import ./database
 import ./gauges
+import ./rainfall
 import ./readings
 
 fn add_routes(edit router: http.Router<Text>) {
   accounts.add_routes(edit router)
   gauges.add_routes(edit router)
   readings.add_routes(edit router)
+  rainfall.add_routes(edit router)
   router.health("/healthz", () => true)
 }
 

@@ -11,6 +11,7 @@ import ./access { Gauges, Technician }
 import ./gauges { Gauge }
 import ./history
 import ./reading_file { Reading }
+import ./summaries
 import ./units { Millimeters, Tenths }
 
 pub fn add_routes(edit router: http.Router<Text>) {
@@ -90,6 +91,7 @@ fn load(
     days.values().filter(day => changed.has(day.day)),
     on_conflict: "(gauge_id, day) do update set tenths = excluded.tenths",
   )
+  summaries.refresh(technician, edit tx, gauge, changed)
   loaded
 }
 

@@ -2,6 +2,7 @@
 // clock. The clock starts on 2027-03-01, just after 09:00 UTC.
 import json
 import keys { FakeKeys }
+import time { Date, Year }
 import server/db { Schema }
 import server/scenarios { Reply, TestClient, as_user }
 import server/test_db
@@ -39,4 +40,15 @@ pub fn add_gauge(client: TestClient, name: Str, interval_minutes: Int) -> Reply 
 pub fn upload(client: TestClient, gauge_id: Int, lines: Str, replaces: Bool = false) -> Reply {
   query = if replaces { "?replace=true" } else { "" }
   client.post("/gauges/{gauge_id}/readings{query}", "starts_at,depth_mm\n{lines}", :text)
+}
+
+// Returns a line with no rain for every interval of these years.
+pub fn dry_years(first: Year, last: Year, interval_minutes: Int) -> Text {
+  var lines = "", at = Date { year: first, month: 1, day: 1 }.start_of_day()
+  while time.date(at).year <= last {
+    lines.add("{at},0\n")
+    at += 1m * interval_minutes
+  }
+
+  lines
 }

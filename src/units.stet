@@ -11,7 +11,10 @@ pub type Interval = Int
 // wettest day ever measured had 1825 mm.
 pub type Tenths = Int where 0 <= it <= 20_000
 
-// The number of readings in a window, which lasts a day at most.
+// How long a window lasts, which is a day at most.
+pub type Minutes = Int where 1 <= it <= minutes_per_day
+
+// The number of readings in a window.
 pub type Width = Int where 1 <= it <= minutes_per_day
 
 // The rain in a window, in tenths of a millimeter.

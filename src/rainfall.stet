@@ -1,0 +1,84 @@
+// The routes that show what a gauge's record says about storms.
+import error
+import json { Json }
+import time { Date, Year }
+import server/db { Tx }
+import server/http { SignedIn }
+import server/row_ids { Id }
+import server/verbs { Verbs }
+import ./access { Gauges }
+import ./frequency
+import ./gauges
+import ./history { Coverage, History }
+import ./summaries
+import ./units { Millimeters, Minutes, Width }
+
+pub fn add_routes(edit router: http.Router<Text>) {
+  router.query("GET /gauges/:id/years", show_years)
+  router.query("GET /gauges/:id/maxima", show_maxima)
+}
+
+fn find_history(edit tx: Tx, id: Id<Gauges>) -> History {
+  gauge = gauges.find(edit tx, id)
+  summaries.history_of(edit tx, gauge)
+}
+
+data YearList is Json { usable: List<Coverage>, excluded: List<Coverage> }
+
+fn show_years(_: SignedIn<Text>, edit tx: Tx, id: Id<Gauges>) -> YearList {
+  record = find_history(edit tx, id)
+  YearList { usable: record.usable_years(), excluded: record.excluded_years() }
+}
+
+data Window is http.Query { minutes: Minutes }
+
+fn Window.width(self, record: History) -> Width {
+  if @minutes % record.interval != 0 {
+    fail error.new(
+      422,
+      "A window at this gauge has to be a multiple of {record.interval} minutes.",
+      code: "not_whole_readings",
+    )
+  }
+
+  @minutes / record.interval
+}
+
+data RankedYear {
+  rank: Size,
+  year: Year,
+  starts_at: Moment,
+  depth_mm: Millimeters,
+  return_period_years: frequency.Years,
+}
+
+data Maxima is Json {
+  minutes: Minutes,
+  maxima: List<RankedYear>,
+  excluded_years: List<Year>,
+  years_without_window: List<Year>,
+}
+
+fn show_maxima(_: SignedIn<Text>, edit tx: Tx, id: Id<Gauges>, window: Window) -> Maxima {
+  record = find_history(edit tx, id)
+  width = window.width(record)
+  ranked = record.maxima(width).sorted_by(maximum => -maximum.burst.tenths)
+  maxima = List.filled_by(ranked.size, at => {
+    (year, burst) = (ranked[at].year, ranked[at].burst)
+    new_year = Date { year, month: 1, day: 1 }.start_of_day()
+    RankedYear {
+      rank: at + 1,
+      year,
+      starts_at: new_year + 1m * (burst.start * record.interval),
+      depth_mm: Millimeters.units(burst.tenths),
+      return_period_years: frequency.return_period_at(at + 1, ranked.size),
+    }
+  })
+
+  Maxima {
+    minutes: window.minutes,
+    maxima,
+    excluded_years: record.excluded_years().map(coverage => coverage.year),
+    years_without_window: record.years_without_window(width),
+  }
+}

@@ -1,0 +1,109 @@
+import keys
+import tasks
+import server/scenarios { TestClient }
+import ./scene { dry_years, test_keys, upload, with_server }
+
+with scenarios
+with Keys, keys.KeyChecks = test_keys()
+
+// Adds gauge 1, which is read every six hours, and has had no rain in these years.
+fn set_up(first: Year, last: Year) -> TestClient {
+  tess = scene.add_account("tess", :technician)
+  expect scene.add_gauge(tess, "Mill Creek", 360).status() == 201
+  expect upload(tess, 1, dry_years(first, last, 360)).status() == 200
+  tess
+}
+
+// Each reading is like "2021-06-01T06,2.5".
+fn correct(tess: TestClient, readings: [Str]) {
+  lines = readings.map(reading => reading.replace(",", ":00:00Z,")).join("\n")
+  expect upload(tess, 1, lines, replaces: true).status() == 200
+}
+
+fn ranked(client: TestClient, minutes: Int) -> List<Text> {
+  reply = client.get("/gauges/1/maxima?minutes={minutes}")
+  List.filled_by(reply.int_at("maxima.size"), at => {
+    "{reply.int_at("maxima.{at}.year")} {reply.json_at("maxima.{at}.depth_mm")}"
+  })
+}
+
+test "windows slide across midnight, and the years are ranked" {
+  with_server(() => {
+    tess = set_up(2020, 2021)
+    correct(tess, ["2020-12-31T06,0.2", "2021-06-01T18,0.1", "2021-06-02T00,0.2"])
+    expect ranked(tess, 720) == ["2021 0.3", "2020 0.2"]
+
+    reply = tess.get("/gauges/1/maxima?minutes=720")
+    expect reply.text_at("maxima.0.starts_at").starts_with("2021-06-01T18:00:00")
+    expect reply.json_at("maxima.0.return_period_years") == "3.00"
+    expect reply.json_at("maxima.1.return_period_years") == "1.50"
+
+    expect tess.get("/gauges/1/maxima?minutes=60").text_at("code") == "not_whole_readings"
+    expect tess.get("/gauges/1/maxima?minutes=1800").status() == 400
+  })
+}
+
+test "a window bridges neither a withdrawn reading nor a day that was never loaded" {
+  with_server(() => {
+    tess = set_up(2020, 2020)
+    correct(tess, ["2020-06-01T00,30", "2020-06-01T06,", "2020-06-01T12,40"])
+
+    lines = dry_years(2021, 2021, 360)
+    _ = upload(tess, 1, lines.lines().filter(line => not line.starts_with("2021-06-02")).join("\n"))
+    correct(tess, ["2021-06-01T18,20", "2021-06-03T00,25"])
+    expect ranked(tess, 1440) == ["2020 40.0", "2021 25.0"]
+  })
+}
+
+test "a later file completes a storm that began on New Year's Eve" {
+  with_server(() => {
+    tess = set_up(2020, 2020)
+    correct(tess, ["2020-12-31T18,30"])
+    expect ranked(tess, 720) == ["2020 30.0"]
+    correct(tess, ["2021-01-01T00,45"])
+    expect ranked(tess, 720) == ["2020 75.0"] and ranked(tess, 360) == ["2020 30.0"]
+
+    correct(tess, ["2021-01-01T00,"])
+    expect ranked(tess, 720) == ["2020 30.0"]
+    expect tess.get("/gauges/1/years").json_at("excluded") == "[]"
+  })
+}
+
+test "years that miss too many readings are excluded and listed" {
+  with_server(() => {
+    tess = set_up(2020, 2020)
+    correct(tess, ["2022-06-01T00,99"])
+    expect ranked(tess, 360) == ["2020 0.0"]
+    expect tess.get("/gauges/1/maxima?minutes=360").json_at("excluded_years") == "[2021,2022]"
+
+    years = tess.get("/gauges/1/years")
+    expect years.json_at("usable")
+      == `[{"year":2020,"expected_readings":1464,"missing_readings":0}]`
+    expect years.int_at("excluded.0.missing_readings") == 1460
+    expect years.int_at("excluded.1.missing_readings") == 1459
+  })
+}
+
+test "a year's summary has every file that was loaded at the same time" {
+  with_server(() => {
+    tess = set_up(2020, 2020)
+    readings = ["2020-12-31T12,1", "2020-12-31T18,2", "2021-01-01T00,4"]
+    tasks.each_index(3, i => correct(tess, [readings[i]]))
+    expect ranked(tess, 1080) == ["2020 7.0"]
+  })
+}
+
+test "whatever fails during a load, the summary agrees with the readings" {
+  set_time_limit(5m)
+  with_server(() => {
+    tess = set_up(2020, 2020)
+    lines = "2020-06-01T18:00:00Z,1\n2020-06-02T00:00:00Z,2"
+    reply = simulate(() => upload(tess, 1, lines, replaces: true))
+
+    first = tess.get("/gauges/1/readings/2020-06-01").json_at("3.depth_mm")
+    second = tess.get("/gauges/1/readings/2020-06-02").json_at("0.depth_mm")
+    state = "{first} {second} {ranked(tess, 720)[0]}"
+    is_saved = state == "1.0 2.0 2020 3.0"
+    expect is_saved or (state == "0.0 0.0 2020 0.0" and reply.end is not :status(200))
+  })
+}

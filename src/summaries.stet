@@ -1,0 +1,88 @@
+// Keeps a summary of each of a gauge's years beside its readings, so that an estimate needn't read
+// decades of them. A summary is saved in the same transaction as the readings that change it.
+import sql { Row }
+import time { Date, Year }
+import server/db { Tx }
+import ./access { Technician }
+import ./gauges { Gauge }
+import ./history { History, YearSummary }
+import ./units { Interval, Tenths, TotalTenths }
+import ./windows { Burst }
+
+data StoredSummary is Row {
+  year: Year,
+  readings: Size,
+  burst_starts: List<Size>,
+  burst_tenths: List<TotalTenths>,
+}
+
+fn StoredSummary.summary(self) -> YearSummary {
+  bursts = List.filled_by(@burst_starts.size, at => {
+    Burst { start: @burst_starts[at], tenths: @burst_tenths[at] }
+  })
+
+  YearSummary { year: @year, readings: @readings, bursts }
+}
+
+pub fn history_of(edit tx: Tx, gauge: Gauge) -> History {
+  stored = tx.all<StoredSummary>(
+    "select * from {access.years()} where gauge_id = {gauge.id} order by year"
+  )
+  History(gauge.interval_minutes, stored.map(row => row.summary()))
+}
+
+// Summarizes again each year with a window that can reach one of these days.
+pub fn refresh(technician: Technician, edit tx: Tx, gauge: Gauge, changed_days: Set<Date>) {
+  var years = Set<Year>()
+  for day in changed_days {
+    if day.day_of_year() == 1 { years.add(day.year - 1) }
+    years.add(day.year)
+  }
+
+  for year in years {
+    summary = summarize(year, gauge.interval_minutes, read_year(edit tx, gauge, year))
+    tx.execute("delete from {technician.years()} where gauge_id = {gauge.id} and year = {year}")
+    if summary.readings == 0 { continue }
+
+    starts = summary.bursts.map(burst => burst.start)
+    totals = summary.bursts.map(burst => burst.tenths)
+    tx.execute("""
+      insert into {technician.years()} (gauge_id, year, readings, burst_starts, burst_tenths)
+      values ({gauge.id}, {year}, {summary.readings}, {starts}::integer[], {totals}::integer[])
+      """)
+  }
+}
+
+data StoredDay is Row { day: Date, tenths: List<Tenths?> }
+
+// Returns an item for each interval of the year and of the day after it, so that a day with no row
+// is a gap like any other.
+fn read_year(edit tx: Tx, gauge: Gauge, year: Year) -> List<Tenths?> {
+  (first, last) = (Date { year, month: 1, day: 1 }, Date { year: year + 1, month: 1, day: 1 })
+  stored = tx.all<StoredDay>("""
+    select day, tenths from {access.days()}
+    where gauge_id = {gauge.id} and day between {first} and {last}
+    """)
+
+  per_day = history.readings_per_day(gauge.interval_minutes)
+  missing: Tenths? = none
+  var readings = List.filled((time.days_between(first, last) + 1) * per_day, missing)
+  for row in stored {
+    start = time.days_between(first, row.day) * per_day
+    for slot, reading in row.tenths { readings[start + slot] = reading }
+  }
+
+  readings
+}
+
+fn summarize(year: Year, interval: Interval, readings: [Tenths?]) -> YearSummary {
+  year_size = history.readings_per_year(year, interval)
+  var bursts = List<Burst>()
+  for width in 1..=history.readings_per_day(interval) {
+    // If every window of this width has a gap, so does every wider one.
+    bursts.push(history.heaviest_in_year(readings, year_size, width) else break)
+  }
+
+  present = readings[..year_size].count(reading => reading is not none)
+  YearSummary { year, readings: present, bursts }
+}
