@@ -10,12 +10,15 @@ import ./access { Gauges }
 import ./frequency
 import ./gauges
 import ./history { Coverage, History }
+import ./storms { RainfallTable, Storm }
 import ./summaries
-import ./units { Millimeters, Minutes, Width }
+import ./units { Millimeters, Minutes, ReturnPeriod, Width }
 
 pub fn add_routes(edit router: http.Router<Text>) {
   router.query("GET /gauges/:id/years", show_years)
   router.query("GET /gauges/:id/maxima", show_maxima)
+  router.query("GET /gauges/:id/table", show_table)
+  router.query("GET /gauges/:id/storm", show_storm)
 }
 
 fn find_history(edit tx: Tx, id: Id<Gauges>) -> History {
@@ -81,4 +84,26 @@ fn show_maxima(_: SignedIn<Text>, edit tx: Tx, id: Id<Gauges>, window: Window) -
     excluded_years: record.excluded_years().map(coverage => coverage.year),
     years_without_window: record.years_without_window(width),
   }
+}
+
+fn show_table(_: SignedIn<Text>, edit tx: Tx, id: Id<Gauges>) -> RainfallTable {
+  storms.rainfall_table(find_history(edit tx, id))
+}
+
+data Rarity is http.Query { return_period_years: ReturnPeriod }
+
+fn show_storm(
+  _: SignedIn<Text>,
+  edit tx: Tx,
+  id: Id<Gauges>,
+  window: Window,
+  rarity: Rarity,
+) -> Storm {
+  record = find_history(edit tx, id)
+  (years, period) = (record.maxima(window.width(record)).size, rarity.return_period_years)
+  storms.design_storm(record, window.minutes, period) else fail error.new(
+    422,
+    "A {period}-year storm takes {period} usable years of record, and this gauge has {years}.",
+    code: "record_too_short",
+  )
 }

@@ -84,6 +84,31 @@ test "years that miss too many readings are excluded and listed" {
   })
 }
 
+test "a storm is estimated only while the record supports it" {
+  with_server(() => {
+    tess = set_up(2020, 2022)
+    correct(tess, ["2020-06-01T00,10", "2021-06-01T00,50", "2022-06-01T00,20"])
+    storm = "/gauges/1/storm?minutes=360&return_period_years="
+    expect tess.get("{storm}3").body
+      == `{"minutes":360,"return_period_years":3,"depth_mm":40.0,"intensity_mm_per_hour":6.7}`
+    expect tess.get("{storm}1").status() == 400
+
+    refusal = tess.get("{storm}4")
+    expect refusal.status() == 422 and refusal.text_at("code") == "record_too_short"
+
+    shown = tess.get("/gauges/1/table")
+    expect shown.json_at("rows.0.storms.0.depth_mm") == "20.0"
+    expect shown.json_at("rows.0.refused_return_periods") == "[5,10,25,50,100]"
+
+    // Withdrawing 147 of a year's 1460 readings excludes it.
+    withdrawn = dry_years(2021, 2021, 360).replace(",0", ",").lines().first_items(147).join("\n")
+    expect upload(tess, 1, withdrawn, replaces: true).int_at("replaced") == 147
+    expect tess.get("{storm}3").status() == 422
+    expect tess.get("{storm}2").json_at("depth_mm") == "15.0"
+    expect tess.get("/gauges/1/table").json_at("excluded_years") == "[2021]"
+  })
+}
+
 test "a year's summary has every file that was loaded at the same time" {
   with_server(() => {
     tess = set_up(2020, 2020)
