@@ -61,6 +61,15 @@ pub Technician is verbs.Caller<Text> {
   }
 }
 
+pub check Designer { pub id: Int }
+
+pub Designer is verbs.Caller<Text> {
+  checks = roles_other_than(:designer)
+  fn admit(take by: SignedIn<Text>, _given: (), edit _tx: verbs.NoDatabase) -> Designer {
+    Designer { id: account_in_role(by, :designer) }
+  }
+}
+
 // ## Tables
 // The service has one highway agency's data, so anyone who's signed in may read all of it, apart
 // from the tokens' hashes.
@@ -103,3 +112,25 @@ Years is tables.Shared { name = "gauge_year" }
 
 pub fn years() -> sql.Rows<Years> { Years.rows().read_only() }
 pub fn Technician.years(self) -> sql.Writable<Years, sql.Everyone> { Years.rows() }
+
+pub type Roads {}
+Roads is tables.Shared { name = "road" }
+
+pub Roads is row_ids.Table {
+  Key = Int
+  fn column() -> row_ids.Column { Roads.whole().ids_in("id") }
+}
+
+pub fn roads() -> sql.Rows<Roads> { Roads.rows().read_only() }
+pub fn Designer.roads(self) -> sql.Writable<Roads, sql.Everyone> { Roads.rows() }
+
+pub type Culverts {}
+Culverts is tables.Shared { name = "culvert" }
+
+pub Culverts is row_ids.Table {
+  Key = Int
+  fn column() -> row_ids.Column { Culverts.whole().ids_in("id") }
+}
+
+pub fn culverts() -> sql.Rows<Culverts> { Culverts.rows().read_only() }
+pub fn Designer.culverts(self) -> sql.Writable<Culverts, sql.Everyone> { Culverts.rows() }

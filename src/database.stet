@@ -57,5 +57,23 @@ pub Migrations is db.Schema {
           primary key (gauge_id, year))
         """,
     ),
+    db.step(
+      "create_road_and_culvert",
+      """
+        create table road (id bigserial primary key, name text not null);
+        create unique index road_name on road (lower(name));
+        create table culvert (
+          id bigserial primary key,
+          road_id bigint not null references road,
+          gauge_id bigint not null references gauge,
+          name text not null,
+          capacity_m3s numeric(10, 3) not null check (capacity_m3s > 0),
+          drainage_area_ha numeric(9, 2) not null check (drainage_area_ha > 0),
+          runoff_fraction numeric(4, 3) not null check (runoff_fraction between 0 and 1),
+          concentration_minutes bigint not null check (concentration_minutes >= 1),
+          return_period_years bigint not null check (return_period_years >= 2));
+        create unique index culvert_name on culvert (road_id, lower(name))
+        """,
+    ),
   ]
 }

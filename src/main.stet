@@ -10,16 +10,20 @@ import server/db { Db, Tx }
 import server/http
 import ./access { Role }
 import ./accounts
+import ./culverts
 import ./database
 import ./gauges
 import ./rainfall
 import ./readings
+import ./roads
 
 fn add_routes(edit router: http.Router<Text>) {
   accounts.add_routes(edit router)
   gauges.add_routes(edit router)
   readings.add_routes(edit router)
   rainfall.add_routes(edit router)
+  roads.add_routes(edit router)
+  culverts.add_routes(edit router)
   router.health("/healthz", () => true)
 }
 

@@ -52,3 +52,12 @@ pub fn dry_years(first: Year, last: Year, interval_minutes: Int) -> Text {
 
   lines
 }
+
+// A culvert on gauge 1, whose flow is 1 m³/s for each 100 mm in the 2-year storm of a whole day.
+pub fn culvert_json(road_id: Int, name: Str, capacity_m3s: Str) -> Text {
+  """
+    \{"road_id": {road_id}, "gauge_id": 1, "name": {json.quote(name)}, "design": \{
+      "capacity_m3s": {capacity_m3s}, "drainage_area_ha": 216, "runoff_fraction": 0.4,
+      "concentration_minutes": 1440, "return_period_years": 2}}
+    """
+}

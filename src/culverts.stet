@@ -1,0 +1,105 @@
+// Designers keep the inventory of culverts.
+import error
+import json { Json }
+import sql { Row }
+import server/db { Page, Tx }
+import server/http { Created, SignedIn }
+import server/owned
+import server/row
+import server/row_ids { Id }
+import server/verbs { Verbs }
+import ./access { Culverts, Designer, Gauges, Roads }
+import ./flow { Design }
+import ./gauges { Gauge }
+import ./names { Name }
+import ./roads { Road }
+
+pub fn add_routes(edit router: http.Router<Text>) {
+  router.read("GET /culverts", list_culverts)
+  router.read("GET /culverts/:id", show_culvert)
+  router.change("POST /culverts", add_culvert)
+  router.change("PATCH /culverts/:id", change_culvert)
+  router.change("DELETE /culverts/:id", remove_culvert)
+}
+
+pub data Culvert is Json, Row {
+  id: Id<Culverts>,
+  road_id: Id<Roads>,
+  gauge_id: Id<Gauges>,
+  name: Name,
+  design: Design,
+}
+
+// What a designer may set.
+data Details is Json { road_id: Id<Roads>, gauge_id: Id<Gauges>, name: Name, design: Design }
+
+pub data RoadFilter is http.Query { road_id: Id<Roads>? = none }
+
+// Returns every road's culverts if `road_id` is none.
+pub fn on_road(road_id: Id<Roads>?) -> sql.Rows<Culverts> {
+  id = road_id else return access.culverts()
+  access.culverts().where("road_id = {id}")
+}
+
+fn list_culverts(
+  _: SignedIn<Text>,
+  filter: RoadFilter,
+  paging: owned.Wanted<100>,
+) -> Page<Culvert> {
+  db.page<Culvert>(on_road(filter.road_id), "id", paging.page())
+}
+
+fn show_culvert(_: SignedIn<Text>, id: Id<Culverts>) -> Culvert {
+  error.found(db.find<Culvert>(access.culverts(), id))
+}
+
+// The table's constraints refuse these too, but can't tell the designer what to mend.
+fn Details.check(self, edit tx: Tx, own_id: Id<Culverts>?) {
+  _ = error.check_field("road_id", tx.find<Road>(access.roads(), @road_id), "names no road")
+  _ = error.check_field("gauge_id", tx.find<Gauge>(access.gauges(), @gauge_id), "names no gauge")
+
+  namesake =
+    tx.one<Id<Culverts>>("select id from {on_road(@road_id)} where lower(name) = lower({@name})")
+  if namesake is not none and namesake != own_id {
+    fail error.conflict("Another culvert on that road has that name.", code: "name_taken")
+  }
+}
+
+fn add_culvert(designer: Designer, edit tx: Tx, new: Details) -> Created<Culvert> {
+  new.check(edit tx, none)
+  design = new.design
+  Created(row.required(tx.execute_one<Culvert>("""
+    insert into {designer.culverts()} (road_id, gauge_id, name, capacity_m3s, drainage_area_ha,
+      runoff_fraction, concentration_minutes, return_period_years)
+    values ({new.road_id}, {new.gauge_id}, {new.name}, {design.capacity_m3s},
+      {design.drainage_area_ha}, {design.runoff_fraction}, {design.concentration_minutes},
+      {design.return_period_years})
+    returning *
+    """)))
+}
+
+fn change_culvert(
+  designer: Designer,
+  edit tx: Tx,
+  id: Id<Culverts>,
+  patch: http.Patch<Details>,
+) -> Culvert {
+  before = error.found(tx.find<Culvert>(designer.culverts(), id))
+  details = patch.applied_to(Details {
+    road_id: before.road_id,
+    gauge_id: before.gauge_id,
+    name: before.name,
+    design: before.design,
+  })
+
+  details.check(edit tx, id)
+
+  Details { road_id, gauge_id, name, design } = take details
+  after = Culvert { id, road_id, gauge_id, name, design }
+  tx.save(designer.culverts(), before, after)
+  after
+}
+
+fn remove_culvert(designer: Designer, edit tx: Tx, id: Id<Culverts>) {
+  tx.must_change("delete from {designer.culverts()} where id = {id}")
+}

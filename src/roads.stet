@@ -1,0 +1,31 @@
+// Designers register the roads that culverts are listed by.
+import error
+import json { Json }
+import sql { Row }
+import server/db { Page, Tx }
+import server/http { Created, SignedIn }
+import server/owned
+import server/row_ids { Id }
+import server/verbs { Verbs }
+import ./access { Designer, Roads }
+import ./names { Name }
+
+pub fn add_routes(edit router: http.Router<Text>) {
+  router.read("GET /roads", list_roads)
+  router.change("POST /roads", add_road)
+}
+
+pub data Road is Json, Row { id: Id<Roads>, name: Text }
+
+fn list_roads(_: SignedIn<Text>, paging: owned.Wanted<100>) -> Page<Road> {
+  db.page<Road>(access.roads(), "id", paging.page())
+}
+
+data NewRoad is Json { name: Name }
+
+fn add_road(designer: Designer, edit tx: Tx, new: NewRoad) -> Created<Road> {
+  added = tx.execute_one<Road>(
+    "insert into {designer.roads()} (name) values ({new.name}) on conflict do nothing returning *"
+  )
+  Created(added else fail error.conflict("Another road has that name.", code: "name_taken"))
+}
