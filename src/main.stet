@@ -12,6 +12,7 @@ import ./access { Role }
 import ./accounts
 import ./culverts
 import ./database
+import ./findings
 import ./gauges
 import ./rainfall
 import ./readings
@@ -24,6 +25,7 @@ fn add_routes(edit router: http.Router<Text>) {
   rainfall.add_routes(edit router)
   roads.add_routes(edit router)
   culverts.add_routes(edit router)
+  findings.add_routes(edit router)
   router.health("/healthz", () => true)
 }
 

@@ -61,3 +61,25 @@ pub fn culvert_json(road_id: Int, name: Str, capacity_m3s: Str) -> Text {
       "concentration_minutes": 1440, "return_period_years": 2}}
     """
 }
+
+pub fn add_culvert(designer: TestClient, road_id: Int, name: Str, capacity_m3s: Str) {
+  expect designer.post("/culverts", culvert_json(road_id, name, capacity_m3s)).status() == 201
+}
+
+pub data Office { technician: TestClient, designer: TestClient, reviewer: TestClient }
+
+// Adds accounts 2 to 4, roads 1 and 2, and the daily gauge 1, whose 2-year storm is 100 mm.
+pub fn set_up_office() -> Office {
+  technician = add_account("tess", :technician)
+  designer = add_account("dana", :designer)
+  reviewer = add_account("rex", :reviewer)
+
+  expect add_gauge(technician, "Mill Creek", 1440).status() == 201
+  expect upload(technician, 1, dry_years(2020, 2021, 1440)).status() == 200
+  storms = "2020-06-01T00:00:00Z,80\n2021-06-01T00:00:00Z,120"
+  expect upload(technician, 1, storms, replaces: true).status() == 200
+
+  expect designer.post("/roads", `{"name":"Route 9"}`).status() == 201
+  expect designer.post("/roads", `{"name":"Valley Road"}`).status() == 201
+  Office { technician, designer, reviewer }
+}
