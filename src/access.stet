@@ -70,6 +70,15 @@ pub Designer is verbs.Caller<Text> {
   }
 }
 
+pub check Reviewer { pub id: Int }
+
+pub Reviewer is verbs.Caller<Text> {
+  checks = roles_other_than(:reviewer)
+  fn admit(take by: SignedIn<Text>, _given: (), edit _tx: verbs.NoDatabase) -> Reviewer {
+    Reviewer { id: account_in_role(by, :reviewer) }
+  }
+}
+
 // ## Tables
 // The service has one highway agency's data, so anyone who's signed in may read all of it, apart
 // from the tokens' hashes.
@@ -134,3 +143,19 @@ pub Culverts is row_ids.Table {
 
 pub fn culverts() -> sql.Rows<Culverts> { Culverts.rows().read_only() }
 pub fn Designer.culverts(self) -> sql.Writable<Culverts, sql.Everyone> { Culverts.rows() }
+
+pub type Reports {}
+
+Reports is tables.Shared {
+  name = "report"
+  fixed = ["road_id", "findings", "created_by"]
+}
+
+pub Reports is row_ids.Table {
+  Key = Int
+  fn column() -> row_ids.Column { Reports.whole().ids_in("id") }
+}
+
+pub fn reports() -> sql.Rows<Reports> { Reports.rows().read_only() }
+pub fn Designer.reports(self) -> sql.Writable<Reports, sql.Everyone> { Reports.rows() }
+pub fn Reviewer.reports(self) -> sql.Writable<Reports, sql.Everyone> { Reports.rows() }

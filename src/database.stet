@@ -1,5 +1,6 @@
 // The tables. Every statement in the program is checked against them when it's tested.
 import server/db
+import server/db_rules
 import server/idempotency_sql
 
 pub type Migrations {}
@@ -75,5 +76,42 @@ pub Migrations is db.Schema {
         create unique index culvert_name on culvert (road_id, lower(name))
         """,
     ),
+    db.step(
+      "create_report",
+      """
+        create table report (
+          id bigserial primary key,
+          road_id bigint references road,
+          findings text not null,
+          created_by bigint not null references account,
+          created_at timestamptz not null default now(),
+          status text not null default 'pending'
+            check (status in ('pending', 'approved', 'rejected')),
+          reviewed_by bigint references account,
+          reviewed_at timestamptz,
+          comment text,
+          constraint not_reviewed_by_author check (reviewed_by <> created_by),
+          constraint review_is_signed check (
+            (status = 'pending') = (reviewed_by is null)
+            and (status = 'pending') = (reviewed_at is null)))
+        """,
+    ),
+    db_rules.on_update(
+      "findings_never_change",
+      "report",
+      """
+        new.findings = old.findings and new.road_id is not distinct from old.road_id
+        and new.created_by = old.created_by and new.created_at = old.created_at
+        """,
+    ),
+    db_rules.on_update(
+      "reviewed_once_by_a_reviewer",
+      "report",
+      """
+        old.status = 'pending'
+        and exists (select 1 from account where id = new.reviewed_by and role = 'reviewer')
+        """,
+    ),
+    db_rules.on_delete("reports_are_kept", "report", "false"),
   ]
 }

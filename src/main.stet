@@ -16,6 +16,7 @@ import ./findings
 import ./gauges
 import ./rainfall
 import ./readings
+import ./reports
 import ./roads
 
 fn add_routes(edit router: http.Router<Text>) {
@@ -26,6 +27,7 @@ fn add_routes(edit router: http.Router<Text>) {
   roads.add_routes(edit router)
   culverts.add_routes(edit router)
   findings.add_routes(edit router)
+  reports.add_routes(edit router)
   router.health("/healthz", () => true)
 }
 

@@ -1,0 +1,119 @@
+import keys
+import tasks
+import server/scenarios { Reply, TestClient, kill, start }
+import server/test_db
+import ./scene { Office, test_keys, upload, with_server }
+
+with scenarios
+with Keys, keys.KeyChecks = test_keys()
+
+// Saves report 1, on road 1, whose one culvert is undersized.
+fn set_up() -> Office {
+  office = scene.set_up_office()
+  scene.add_culvert(office.designer, 1, "km 4", "0.5")
+  expect office.designer.post("/reports", `{"road_id":1}`).text_at("status") == "pending"
+  office
+}
+
+fn decide(client: TestClient, decision: Decision) -> Reply {
+  body = json.object().put("decision", decision.name).put("comment", "Checked on site.").finish()
+  client.post("/reports/1/review", body)
+}
+
+test "an approved report stays as it was, and says when the data has moved on" {
+  with_server(() => {
+    office = set_up()
+    rex = office.reviewer
+    shown = rex.get("/undersized?road_id=1").body
+    expect decide(office.designer, :approve).status() == 403
+
+    approved = decide(rex, :approve)
+    expect approved.text_at("status") == "approved"
+      and approved.text_at("comment") == "Checked on site."
+    expect approved.int_at("created_by") == 3 and approved.int_at("reviewed_by") == 4
+    expect rex.get("/reports/1").json_at("is_current") == "true"
+    expect decide(rex, :reject).text_at("code") == "already_reviewed"
+
+    expect office.designer.delete("/culverts/1").status() == 204
+    kill()
+    start([])
+    later = rex.get("/reports/1")
+    expect later.json_at("findings") == shown and later.json_at("report") == approved.body
+    expect later.json_at("is_current") == "false"
+    expect rex.get("/reports?status=approved").int_at("items.size") == 1
+    expect rex.get("/reports?status=pending").int_at("items.size") == 0
+  })
+}
+
+type Edit = reading | capacity | new_culvert
+
+test "a report that's out of date can be rejected, but not approved" {
+  change = each(Edit.all)
+  with_server(() => {
+    office = set_up()
+    match change {
+      :reading => _ = upload(office.technician, 1, "2021-07-01T00:00:00Z,150", replaces: true)
+      :capacity => _ = office.designer.patch("/culverts/1", `{"design":{"capacity_m3s":0.6}}`)
+      :new_culvert => scene.add_culvert(office.designer, 1, "km 5", "0.2")
+    }
+
+    expect decide(office.reviewer, :approve).text_at("code") == "out_of_date"
+    expect decide(office.reviewer, :reject).text_at("status") == "rejected"
+  })
+}
+
+test "drizzle, or work on another road, doesn't hold up an approval" {
+  with_server(() => {
+    office = set_up()
+    expect upload(office.technician, 1, "2021-07-01T00:00:00Z,1", replaces: true).status() == 200
+    scene.add_culvert(office.designer, 2, "km 1", "0.1")
+    expect decide(office.reviewer, :approve).status() == 200
+  })
+}
+
+test "when two reviewers decide at once, one decision stands" {
+  with_server(() => {
+    reviewers = [set_up().reviewer, scene.add_account("rita", :reviewer)]
+    replies = tasks
+      .map_index(2, i => decide(reviewers[i], Decision.all[i]))
+      .sorted_by(reply => reply.status())
+    expect replies.map(reply => reply.status()) == [200, 409]
+    expect reviewers[0].get("/reports/1").json_at("report") == replies[0].body
+  })
+}
+
+test "a retry doesn't save a report twice, even if a reply is lost" {
+  with_server(() => {
+    dana = set_up().designer.with_header("idempotency-key", "all roads")
+    _ = simulate(only: [:lost_reply], () => dana.post("/reports", `{}`))
+    expect dana.post("/reports", `{}`).status() == 201
+    expect dana.get("/reports").int_at("items.size") == 2
+  })
+}
+
+fn is_accepted(statement: Sql) -> Bool {
+  with db.Pool = db.new_pool(), db.Db = test_db.of_scene() {
+    changed = db.execute(db.unchecked(statement)) catch _ { return false }
+    changed == 1
+  }
+}
+
+fn approval_by(account: Int) -> Sql {
+  "update report set status = 'approved', reviewed_by = {account}, reviewed_at = now()"
+}
+
+test "the database itself refuses to change findings, or to take anyone else's approval" {
+  with_server(() => {
+    _ = set_up()
+    expect not is_accepted("update report set findings = '[]'")
+    for account in [1, 2, 3] { expect not is_accepted(approval_by(account)) }
+
+    // Its author can't approve it, even after becoming a reviewer.
+    expect is_accepted("update account set role = 'reviewer' where id = 3")
+    expect not is_accepted(approval_by(3))
+
+    expect is_accepted(approval_by(4))
+    expect not is_accepted("update report set status = 'rejected'")
+    expect not is_accepted("delete from report")
+  })
+}
