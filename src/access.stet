@@ -91,6 +91,8 @@ Accounts is tables.Unowned {
   Public = Account
 }
 
+pub fn accounts() -> sql.Rows<Account> { Accounts.readable() }
+
 pub fn accounts_for_admin(admin: Staff<Text>) -> sql.Writable<Accounts, sql.Everyone> {
   Accounts.whole().for_staff(admin)
 }

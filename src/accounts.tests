@@ -14,3 +14,13 @@ test "only an admin hands out tokens, and a new token ends the last one" {
     expect add_gauge(tess, "Ridge", 5).status() == 401
   })
 }
+
+test "someone whose token is revoked can read nothing, and is still listed" {
+  with_server(() => {
+    rex = scene.add_account("rex", :reviewer)
+    expect rex.get("/accounts").status() == 200
+    expect admin().delete("/accounts/2/token").status() == 204
+    expect rex.get("/accounts").status() == 401
+    expect admin().get("/accounts").json_at("items.1") == `{"id":2,"name":"rex","role":"reviewer"}`
+  })
+}
