@@ -1,0 +1,188 @@
+#!/usr/bin/env python3
+"""Runs the built server on the largest files and a large inventory, from loading to approval.
+
+Its answers are compared with a plain model in exact fractions, which shares no code with it.
+"""
+import json
+import math
+import os
+import random
+import subprocess
+import time
+import urllib.error
+import urllib.request
+from concurrent.futures import ThreadPoolExecutor
+from datetime import datetime, timedelta
+from fractions import Fraction
+from functools import cache
+from itertools import accumulate
+
+ADMIN = "an admin token for this script"
+MAX_SPAN = 1_100_000
+START = datetime(2010, 1, 1)
+YEARS = range(2010, 2021)
+CULVERTS = int(os.environ.get("CULVERTS", 1000))
+ROADS = CULVERTS // 25
+
+rng = random.Random(1)
+
+
+def call(token, path, body=None, status=200):
+    headers = {"authorization": f"Bearer {token}", "content-type": "text/csv"}
+    if isinstance(body, dict):
+        body, headers["content-type"] = json.dumps(body).encode(), "application/json"
+    try:
+        reply = urllib.request.urlopen(urllib.request.Request(os.environ["URL"] + path, body, headers))
+    except urllib.error.HTTPError as refusal:
+        reply = refusal
+    text = reply.read()
+    assert reply.status == status, (path, reply.status, text[:300])
+    return json.loads(text, parse_float=Fraction)
+
+
+def add_account(role):
+    account = call(ADMIN, "/accounts", {"name": role, "role": role}, 201)
+    return call(ADMIN, f"/accounts/{account['id']}/token", b"", 201)["token"]
+
+
+def as_csv(readings, interval):
+    lines = (
+        f"{(START + timedelta(minutes=at * interval)).isoformat()}Z,{tenths // 10}.{tenths % 10}\n"
+        for at, tenths in enumerate(readings)
+        if tenths is not None
+    )
+    return ("starts_at,depth_mm\n" + "".join(lines)).encode()
+
+
+def slots_of(year):
+    return range(*((datetime(y, 1, 1) - START) // timedelta(minutes=5) for y in (year, year + 1)))
+
+
+def make_record():
+    """Returns 5-minute readings, with gaps inside storms and a long outage in 2013."""
+    readings = [0] * MAX_SPAN
+    for _ in range(1500):
+        start, peak = rng.randrange(MAX_SPAN - 100), rng.randrange(2, 120)
+        for at in range(start, start + rng.randrange(1, 100)):
+            readings[at] = None if rng.random() < 0.02 else rng.randrange(peak)
+    for at in slots_of(2013)[20_000:32_000]:
+        readings[at] = None
+    new_year = slots_of(2016).start
+    readings[new_year - 6 : new_year + 6] = [200] * 12
+    return readings
+
+
+RECORD = make_record()
+RAIN_BEFORE = [0, *accumulate(tenths or 0 for tenths in RECORD)]
+PRESENT_BEFORE = [0, *accumulate(tenths is not None for tenths in RECORD)]
+
+
+def is_usable(year):
+    slots = slots_of(year)
+    present = PRESENT_BEFORE[min(slots.stop, MAX_SPAN)] - PRESENT_BEFORE[slots.start]
+    return Fraction(present, len(slots)) >= Fraction(9, 10)
+
+
+@cache
+def model_maxima(minutes):
+    width = minutes // 5
+    return {
+        year: max(
+            RAIN_BEFORE[at + width] - RAIN_BEFORE[at]
+            for at in slots_of(year)
+            if PRESENT_BEFORE[at + width] - PRESENT_BEFORE[at] == width
+        )
+        for year in filter(is_usable, YEARS)
+    }
+
+
+def model_excess(design):
+    """Returns the flow less the capacity in m³/s, or None if it can't be assessed."""
+    minutes, period = design["concentration_minutes"] // 5 * 5, design["return_period_years"]
+    if minutes == 0 or design["concentration_minutes"] > 1440:
+        return None
+    ranked = sorted(model_maxima(minutes).values(), reverse=True)
+    if period > len(ranked):
+        return None
+    rank, part = divmod(Fraction(len(ranked) + 1, period), 1)
+    depth = Fraction(math.ceil(ranked[rank - 1] * (1 - part) + ranked[rank] * part), 10)
+    flow = design["runoff_fraction"] * (depth * 60 / minutes) * design["drainage_area_ha"] / 360
+    return Fraction(math.ceil(flow * 1000), 1000) - design["capacity_m3s"]
+
+
+def check_rainfall(technician):
+    call(technician, "/gauges", {"name": "Mill Creek", "interval_minutes": 5}, 201)
+    assert call(technician, "/gauges/1/readings", as_csv(RECORD, 5))["added"] == PRESENT_BEFORE[-1]
+    for minutes in (5, 35, 60, 1440):
+        shown = call(technician, f"/gauges/1/maxima?minutes={minutes}")
+        assert {row["year"]: row["depth_mm"] * 10 for row in shown["maxima"]} == model_maxima(minutes)
+        assert shown["excluded_years"] == [2013, 2020]
+    call(technician, "/gauges/1/storm?minutes=60&return_period_years=10", status=422)
+
+
+def check_costliest_file(technician):
+    call(technician, "/gauges", {"name": "Deluge", "interval_minutes": 1}, 201)
+    call(technician, "/gauges/2/readings", as_csv([20_000] * MAX_SPAN, 1))
+    whole_day = call(technician, "/gauges/2/table")["rows"][-1]
+    assert whole_day["storms"][0]["depth_mm"] == 2000 * 1440
+    call(technician, "/gauges/2/readings", as_csv([0] + [None] * (MAX_SPAN - 1) + [0], 1), 413)
+
+
+def check_report(designer, reviewer):
+    for road in range(ROADS):
+        call(designer, "/roads", {"name": f"Route {road}"}, 201)
+    inventory = [
+        {
+            "road_id": rng.randint(1, ROADS),
+            "gauge_id": 1,
+            "name": f"km {number}",
+            "design": {
+                "capacity_m3s": rng.randint(1, 20_000) / 1000,
+                "drainage_area_ha": rng.randint(1, 20_000) / 100,
+                "runoff_fraction": rng.randint(0, 1000) / 1000,
+                "concentration_minutes": rng.choice([3, 5, 9, 37, 60, 64, 1440, 1441]),
+                "return_period_years": rng.randint(2, 10),
+            },
+        }
+        for number in range(CULVERTS)
+    ]
+    with ThreadPoolExecutor(4) as pool:
+        culverts = list(pool.map(lambda new: call(designer, "/culverts", new, 201), inventory))
+
+    call(designer, "/reports", {}, 201)
+    call(reviewer, "/reports/1/review", {"decision": "approve"})
+    report = call(designer, "/reports/1")
+    assert report["is_current"] and report["findings"] == call(designer, "/undersized")
+    assert len(report["findings"]["roads"]) == ROADS
+
+    for listed in report["findings"]["roads"]:
+        road_id = listed["road"]["id"]
+        model = {c["id"]: model_excess(c["design"]) for c in culverts if c["road_id"] == road_id}
+        unassessed = sorted(key for key, excess in model.items() if excess is None)
+        undersized = sorted((-excess, key) for key, excess in model.items() if excess and excess > 0)
+        assert [row["culvert"]["id"] for row in listed["unassessed"]] == unassessed
+        assert [
+            (-row["demand"]["excess_m3s"], row["culvert"]["id"]) for row in listed["undersized"]
+        ] == undersized
+        assert listed["adequate_count"] == len(model) - len(unassessed) - len(undersized)
+
+
+def wait_for_server():
+    for _ in range(300):
+        try:
+            return urllib.request.urlopen(os.environ["URL"] + "/healthz").close()
+        except OSError:
+            time.sleep(0.1)
+    raise SystemExit("the server didn't start")
+
+
+server = subprocess.Popen([os.environ["PROGRAM"]], env={**os.environ, "ADMIN_TOKEN": ADMIN})
+try:
+    wait_for_server()
+    technician = add_account("technician")
+    check_rainfall(technician)
+    check_costliest_file(technician)
+    check_report(add_account("designer"), add_account("reviewer"))
+finally:
+    server.terminate()
+    server.wait()
