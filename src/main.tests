@@ -15,8 +15,8 @@ fn set_up_team(name: Str) -> Customer {
   reviewer = scene.add_account("{name} reviewer", :reviewer)
 
   gauge = scene.add_gauge(technician, "{name} gauge", 1440).int_at("id")
-  expect scene.upload(technician, gauge, scene.dry_years(2020, 2021, 1440)).status() == 200
-  expect scene.upload(technician, gauge, "2020-06-01T00:00:00Z,80", replaces: true).status() == 200
+  lines = scene.dry_years(2020, 2021, 1440)
+  expect scene.upload(technician, gauge, lines, replaces: true).status() == 200
   for path in [
     "readings/2020-06-01", "maxima?minutes=1440", "storm?minutes=1440&return_period_years=2",
   ] {

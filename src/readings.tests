@@ -68,3 +68,17 @@ test "files that are loaded at once don't lose each other's readings" {
     expect depths(tess) == "0.0 1.0 2.0 3.0"
   })
 }
+
+// The access test in main.tests can't get a request with `replace` to work, so this covers it.
+test "no other role can replace a reading" {
+  with_server(() => {
+    tess = set_up()
+    _ = upload(tess, 1, "2020-06-01T00:00:00Z,1")
+    for role in access.Role.all.filter(role => role is not :technician) {
+      other = scene.add_account(role.name, role)
+      expect upload(other, 1, "2020-06-01T00:00:00Z,2", replaces: true).status() == 403
+    }
+
+    expect depths(tess) == "1.0 null null null"
+  })
+}
