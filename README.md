@@ -2,3 +2,90 @@
 
 An HTTP service on Postgres that finds each year's heaviest bursts in rain gauge records, and ranks
 culverts by how far the resulting flows exceed their capacity. SPEC.md is the brief.
+
+## Running it
+It needs Postgres 14 or later. Build it with `stet build`, and give it an empty database, where it
+creates its tables. It listens on HOST and PORT, which are 127.0.0.1 and 8080 unless you set them.
+
+    export ADMIN_TOKEN=$(openssl rand -hex 16)
+    DATABASE_URL=postgres://user:password@localhost/culverts tmp/main &
+
+This goes from two years of daily readings to an approved report:
+
+```sh
+api() { token=$1 route=$2; shift 2; curl -s -w '\n' "127.0.0.1:8080$route" -H "Authorization: Bearer $token" "$@"; }
+hire() {
+  id=$(api "$ADMIN_TOKEN" /accounts --json "{\"name\": \"$1\", \"role\": \"$2\"}" | tr -dc 0-9)
+  api "$ADMIN_TOKEN" "/accounts/$id/token" -X POST | cut -d '"' -f 4
+}
+tess=$(hire Tess technician); dana=$(hire Dana designer); rex=$(hire Rex reviewer)
+
+api "$tess" /gauges --json '{"name": "Mill Creek", "interval_minutes": 1440}'
+{
+  echo starts_at,depth_mm
+  for n in $(seq 0 730); do echo "$(date -ud "2020-01-01 +$n days" +%FT%TZ),$((n % 97)).5"; done
+} | api "$tess" /gauges/1/readings -H 'Content-Type: text/csv' --data-binary @-
+api "$dana" /gauges/1/table
+api "$dana" '/gauges/1/storm?minutes=1440&return_period_years=50'  # refused: record_too_short
+
+api "$dana" /roads --json '{"name": "Route 9"}'
+api "$dana" /culverts --json '{"road_id": 1, "gauge_id": 1, "name": "km 4", "design": {
+  "capacity_m3s": 0.5, "drainage_area_ha": 216, "runoff_fraction": 0.4,
+  "concentration_minutes": 1440, "return_period_years": 2}}'
+api "$dana" /undersized
+api "$dana" /reports --json '{"road_id": 1}'
+api "$rex" /reports/1/review --json '{"decision": "approve"}'
+```
+
+## Routes
+Anyone with a token may read everything. Each write takes exactly one role.
+
+| Route | Role | What it does |
+|-|-|-|
+| `POST /accounts` | admin | Adds a `technician`, `designer`, `reviewer` or `admin` |
+| `POST`, `DELETE /accounts/:id/token` | admin | Replaces or revokes a token |
+| `POST /gauges` | technician | Adds a gauge, whose interval has to divide a day |
+| `POST /gauges/:id/readings` | technician | Loads a CSV file. With `?replace=true` it may correct stored readings |
+| `GET /gauges/:id/readings/:day` | | One day's readings |
+| `GET /gauges/:id/years` | | The usable and the excluded years, and how many readings each lacks |
+| `GET /gauges/:id/maxima?minutes=` | | Each year's heaviest burst, ranked, with its return period |
+| `GET /gauges/:id/table` | | Depths and intensities for the usual durations, at 2 to 100 years |
+| `GET /gauges/:id/storm?minutes=&return_period_years=` | | One estimate, or 422 |
+| `POST /roads`, `POST /culverts` | designer | Adds one |
+| `PATCH`, `DELETE /culverts/:id` | designer | Changes the fields that are sent, or removes it |
+| `GET /culverts/:id`, `/culverts/:id/assessment` | | A culvert, or its storm, flow and verdict |
+| `GET /undersized` | | The list by road, with its gauges' tables. `?road_id=` picks one road |
+| `POST /reports` | designer | Saves that list, for one `road_id` or, given `{}`, for all |
+| `GET /reports/:id` | | What was saved, and whether it `is_current` |
+| `POST /reports/:id/review` | reviewer | Takes a `decision`, `approve` or `reject`, and an optional `comment` |
+| `GET /accounts`, `/gauges`, `/roads`, `/culverts?road_id=`, `/reports?status=` | | Up to 100 `items`. Send `next` back as `?after=` for more |
+
+A file has the columns `starts_at`, an RFC 3339 time at which the reading's interval *starts*, and
+`depth_mm`, with one decimal place at most. A dry interval needs a 0, because one that's absent or has
+an empty depth is a gap. An error is JSON with an `error`, and often a `code` or a `field`.
+`GET /healthz` needs no token.
+
+## The method
+1. For each duration, take each usable year's heaviest window that has no gap.
+2. Rank the n years. The one at rank m recurs every (n + 1) / m years (Weibull). The T-year depth is
+   read at rank (n + 1) / T, on a straight line between two ranks, and rounded up to 0.1 mm.
+3. A culvert's storm lasts for its time of concentration, and has its own return period. The flow in
+   m³/s is runoff fraction × mm/h × hectares / 360 (the rational method), rounded up to 0.001.
+
+NOTES.md has the choices that the brief left open.
+
+## What's proved, and what's only tested
+The numbers are those of the rules in NOTES.md. The proofs are of calls that return, and don't see
+into SQL.
+
+| Rule | Proved | Only tested, or checked as it runs |
+|-|-|-|
+| 1 | Given a year's readings, the burst that's found starts in that year, has no gap and is their exact sum, and no window without a gap holds more. | Reading the file, laying out a year's stored days, and saving its bursts. |
+| 2 | A year is usable just if it has 90% of its readings. Only usable years give maxima, and each other year in the history is listed as excluded. | Counting a year's readings, and adding the empty years to the history. |
+| 3 | A T-year storm is estimated just if T usable years have a window of that length. It lies between the least and the greatest of the maxima that it's given, and a rarer storm is never lighter. | That it's given the right maxima, and its exact value. |
+| 4 | A culvert that's assessed is undersized just if its storm's unrounded flow exceeds its capacity. Of the culverts given to a road's list, every undersized or unassessed one is on it, and the greatest excess comes first. | Finding a road's culverts and their gauges, the ranks' numbers, and the order of roads. |
+| 5 | Putting a reading into a day touches no other, and replaces a stored one only if that was asked for. | That a load and its summaries are saved together, through races, crashes and lost replies. |
+| 6 | The review route approves only after the check that the report is current has passed. | That check itself, and each route's role. The database refuses to change or delete a report's findings, or to record a second review, the author's or a non-reviewer's. |
+
+test/full_size.py compares the built server with an independent model, on the longest file that it
+takes and 1,000 culverts.
