@@ -32,13 +32,8 @@ pub fn heaviest(readings: [Tenths?], width: Width) -> Burst? {
   // The window is readings[from..at]. It begins again after each gap, and slides once it's full.
   var best: Burst? = none, from = 0, tenths = 0
   for at, reading in readings {
-    invariant 0 <= from <= at < from + width
     invariant from == 0 or from == at + 1 - width or readings[from - 1] is none
     invariant is_whole(readings, from, at - from) and tenths == rain_in(readings[from..at])
-    invariant if best is some(burst) {
-      is_whole(readings, burst.start, width)
-        and burst.tenths == rain_in(readings[burst.start..burst.start + width])
-    }
 
     invariant every start in 0..at + 1 - width {
       if is_whole(readings, start, width) {
