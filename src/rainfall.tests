@@ -6,11 +6,11 @@ import ./scene { dry_years, test_keys, upload, with_server }
 with scenarios
 with Keys, keys.KeyChecks = test_keys()
 
-// Adds gauge 1, which is read every six hours, and has had no rain in these years.
-fn set_up(first: Year, last: Year) -> TestClient {
+// Adds gauge 1, which has had no rain in these years.
+fn set_up(first: Year, last: Year, interval_minutes: Int = 360) -> TestClient {
   tess = scene.add_account("tess", :technician)
-  expect scene.add_gauge(tess, "Mill Creek", 360).status() == 201
-  expect upload(tess, 1, dry_years(first, last, 360)).status() == 200
+  expect scene.add_gauge(tess, "Mill Creek", interval_minutes).status() == 201
+  expect upload(tess, 1, dry_years(first, last, interval_minutes)).status() == 200
   tess
 }
 
@@ -130,5 +130,51 @@ test "whatever fails during a load, the summary agrees with the readings" {
     state = "{first} {second} {ranked(tess, 720)[0]}"
     is_saved = state == "1.0 2.0 2020 3.0"
     expect is_saved or (state == "0.0 0.0 2020 0.0" and reply.end is not :status(200))
+  })
+}
+
+// ## Storms beside gaps
+
+// Adds gauge 1, which is read every hour, and has had no rain in 2020 or 2021 but these readings.
+fn set_up_hourly(readings: [Str]) -> TestClient {
+  tess = set_up(2020, 2021, interval_minutes: 60)
+  correct(tess, readings)
+  tess
+}
+
+const storms_between_gaps: [Str] = [
+  "2020-06-01T03,", "2020-06-01T04,40", "2020-06-01T05,40", "2020-06-01T06,",
+  "2021-06-01T03,", "2021-06-01T04,40", "2021-06-01T05,40", "2021-06-01T06,",
+]
+
+const three_hour_storm: Str = "/gauges/1/storm?minutes=180&return_period_years=2"
+
+test "a storm between two gaps counts for the longer durations too" {
+  with_server(() => {
+    tess = set_up_hourly(storms_between_gaps)
+    for minutes in [120, 180, 1440] { expect ranked(tess, minutes) == ["2020 80.0", "2021 80.0"] }
+
+    storm = `{"minutes":180,"return_period_years":2,"depth_mm":80.0,"intensity_mm_per_hour":26.7}`
+    expect tess.get(three_hour_storm).body == storm
+    expect tess.get("/gauges/1/table").json_at("rows.2.storms.0") == storm
+  })
+}
+
+test "a culvert that a storm between two gaps overflows is undersized" {
+  with_server(() => {
+    _ = set_up_hourly(storms_between_gaps)
+    dana = scene.add_account("dana", :designer)
+    expect dana.post("/roads", `{"name":"Route 9"}`).status() == 201
+    culvert = """
+      \{"road_id": 1, "gauge_id": 1, "name": "km 4", "design": \{
+        "capacity_m3s": 1, "drainage_area_ha": 100, "runoff_fraction": 0.5,
+        "concentration_minutes": 180, "return_period_years": 2}}
+      """
+    expect dana.post("/culverts", culvert).status() == 201
+
+    assessment = dana.get("/culverts/1/assessment")
+    expect assessment.json_at("undersized.flow_m3s") == "3.704"
+    expect assessment.json_at("undersized.excess_m3s") == "2.704"
+    expect assessment.int_at("undersized.percent_of_capacity") == 371
   })
 }
