@@ -48,3 +48,17 @@ test "a window may end in the next year, but not start there" {
   expect heaviest_in_year(readings, 3, 1) == Burst { start: 2, tenths: 5 }
   expect heaviest_in_year(readings, 3, 2) == Burst { start: 2, tenths: 12 }
 }
+
+test "wherever the gaps fall, a longer duration has no less rain" (
+  year: List<Tenths?>,
+  next_day: [Tenths?; 4],
+) {
+  // The dry spell gives each width a whole window.
+  dry_spell: List<Tenths?> = [0, 0, 0, 0]
+  readings = dry_spell + year + copy next_day[..]
+  totals = List.filled_by(4, at => {
+    heaviest_in_year(readings, readings.size - 4, at + 1)?.tenths else panic("it has a window")
+  })
+
+  expect totals.is_sorted()
+}

@@ -21,6 +21,7 @@ fn StoredSummary.summary(self) -> YearSummary {
     Burst { start: @burst_starts[at], tenths: @burst_tenths[at] }
   })
 
+  // allow(slow-guard): it's one more pass over the bursts that were just read.
   YearSummary { year: @year, readings: @readings, bursts }
 }
 
@@ -84,5 +85,7 @@ fn summarize(year: Year, interval: Interval, readings: [Tenths?]) -> YearSummary
   }
 
   present = readings[..year_size].count(reading => reading is not none)
+
+  // allow(slow-guard): it costs far less than finding one burst.
   YearSummary { year, readings: present, bursts }
 }
