@@ -1,24 +1,12 @@
 # Notes
 
 ## Open questions
-SPEC.md leaves these open. Each says what the service does until the owner decides.
-
-- **How many missing readings are too many?** More than 10% of a calendar year's, in any season.
-- **How rare a storm can a record support?** A T-year storm takes at least T usable years. No curve
-  is fitted, so nothing is extrapolated.
-- **Is "how far flows exceed capacity" a difference or a ratio?** Culverts are ranked by the
-  difference, in m³/s. The ratio is shown beside it.
-- **Whose is a storm that crosses New Year?** A window belongs to the year that it starts in, and may
-  run into the next. So no storm is cut in two, but rain on January 1 can count in both years.
-- **What if a gap falls inside a usable year's worst storm?** The windows that touch the gap are left
-  out, and the year still counts. So its maximum can be too low, and lower for a long window than for
-  a short one.
-- **What does a reviewer approve?** A report: a saved copy of the list, for one road or for all, with
-  the rainfall tables of its culverts' gauges.
+None.
 
 ## Rules that must always hold
 1. A year's heaviest burst is the exact sum of its readings, in tenths of a millimeter. It never
-   bridges a gap, and no window without a gap holds more.
+   bridges a gap, and no run without a gap that starts in that year and lasts at most the duration
+   holds more.
 2. A year that's missing too many readings never feeds an estimate, and is listed as excluded.
 3. Nobody gets an estimate of a storm that's rarer than the gauge's record can support.
 4. An undersized culvert is never left off the list, and the worst comes first. A culvert that can't
@@ -27,15 +15,20 @@ SPEC.md leaves these open. Each says what the service does until the owner decid
    technician asks for that. Estimates always follow the readings as they're stored now.
 6. Only a reviewer approves a report, never its author, and only while it matches the data. What was
    approved never changes.
+7. A year's maximum never falls as the duration grows. Nor does a storm's depth, for the same return
+   period and the same years.
 
 ## Other rules
 - Days and years are in UTC, and a reading starts a whole number of intervals after midnight UTC.
 - A gauge's record runs from the first year with a reading to the last. The current year's future
   readings count as missing.
+- A year is excluded if more than 10% of its readings are missing, in any season.
 - A reading is 0 to 2000 mm, from 1700 or later, and for an interval that has ended.
 - A file may name each time once, have 40 MiB, and span 1,100,000 of its gauge's intervals.
 - With `?replace=true`, an empty depth withdraws a stored reading. The old value isn't kept.
 - A window is a whole number of readings, and lasts a day at most.
+- A burst belongs to the year that it starts in, and may run into the next.
+- Of a year's runs with equal totals, its maximum is the longest, and then the earliest.
 - A usable year with no whole window of some length doesn't count for that length, and is listed in
   `years_without_window`.
 - Years with equal maxima get consecutive ranks, with the earlier first.
@@ -43,10 +36,12 @@ SPEC.md leaves these open. Each says what the service does until the owner decid
   under one reading (`gauge_too_coarse`) or over a day (`longer_than_a_day`), or if its storm is
   refused (`record_too_short`).
 - A culvert whose flow equals its capacity is adequate.
-- Culverts are ranked across all of a list's roads, and equal excesses share a rank. Roads are in
-  the order of their worst culverts, and then of their names.
+- Culverts are ranked by their excess flow in m³/s, across all of a list's roads, and equal excesses
+  share a rank. Roads are in the order of their worst culverts, and then of their names.
 - The names of gauges, of roads, and of a road's culverts are unique, whatever their case. Gauges and
   roads can't be changed or removed.
+- A reviewer approves a report: a saved copy of the list, for one road or for all, with the rainfall
+  tables of its culverts' gauges.
 - A report is reviewed once. It's out of date when anything that it shows would now be different,
   and can then only be rejected. One that's already approved stays approved.
 - An account has one role for good. An admin can issue anyone's token, so has to be trusted. ADMIN_TOKEN

@@ -113,5 +113,18 @@ pub Migrations is db.Schema {
         """,
     ),
     db_rules.on_delete("reports_are_kept", "report", "false"),
+    // A build that doesn't know this column overlooks storms between gaps. So it may not start, and
+    // if it's still serving, the check refuses its summaries. Rows that are already there keep
+    // null.
+    db.step(
+      "add_gauge_year_burst_sizes",
+      """
+        alter table gauge_year
+          add column burst_sizes integer[],
+          add constraint bursts_have_sizes check (
+            burst_sizes is not null and cardinality(burst_sizes) = cardinality(burst_starts))
+            not valid
+        """,
+    ).block_rollback(),
   ]
 }

@@ -4,7 +4,7 @@ import ./windows { Burst }
 
 // Two complete years, whose heaviest bursts of one reading, two readings and so on are the same.
 fn two_years(interval: Interval, totals: [TotalTenths]) -> History {
-  bursts = totals.map(tenths => Burst { start: 0, tenths })
+  bursts = List.filled_by(totals.size, at => Burst { start: 0, size: at + 1, tenths: totals[at] })
   readings = 365 * 1440 / interval
   History(interval, List.filled_by(2, i => YearSummary { year: 2021 + i, readings, bursts }))
 }

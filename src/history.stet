@@ -16,54 +16,11 @@ pub fn readings_per_year(year: Year, interval: Interval) -> Size {
   days * readings_per_day(interval)
 }
 
-// `bursts` has the heaviest window of one reading, then of two, and so on up to a day. It stops
-// short if the year has no longer window without a gap.
+// `bursts` has the heaviest run of one reading, then of at most two, and so on up to a day. It
+// stops short if the year has no longer window without a gap.
 pub data YearSummary { year: Year, readings: Size = 0, bursts: List<Burst> = [] }
   // A year's maximum never falls as the duration grows.
   where every at in 1..bursts.size { bursts[at - 1].tenths <= bursts[at].tenths }
-
-// `readings` has all of the year's, and then the next day's. A window belongs to the year that it
-// starts in, so a storm on New Year's Eve isn't cut in two.
-pub fn heaviest_in_year(readings: [Tenths?], year_size: Size, width: Width) -> Burst? {
-  require year_size + width - 1 <= readings.size
-
-  claim if result is some(burst) {
-    burst.start < year_size
-      and windows.is_whole(readings, burst.start, width)
-      and burst.tenths == windows.rain_in(readings[burst.start..burst.start + width])
-  }
-
-  claim every start in 0..year_size {
-    if windows.is_whole(readings, start, width) { result is not none }
-  }
-
-  // Rain that was recorded within this duration is never overlooked, whatever gaps lie around it.
-  claim if result is some(burst) {
-    every start in 0..year_size {
-      every size in 1..=width {
-        if windows.is_whole(readings, start, size) {
-          windows.rain_in(readings[start..start + size]) <= burst.tenths
-        }
-      }
-    }
-  }
-
-  windows.heaviest(readings[..year_size + width - 1], width)
-}
-
-// A year that counts for some duration counts for every shorter one, and had no more rain in that.
-pub proof fn longer_burst_is_no_lighter(
-  readings: [Tenths?],
-  year_size: Size,
-  short: Width,
-  long: Width,
-) {
-  require short <= long and year_size + long - 1 <= readings.size
-  claim if heaviest_in_year(readings, year_size, long) is some(longer) {
-    heaviest_in_year(readings, year_size, short) is some(shorter)
-      and shorter.tenths <= longer.tenths
-  }
-}
 
 pub fn YearSummary.burst(self, width: Width) -> Burst? { @bursts.get(width - 1) }
 

@@ -1,5 +1,5 @@
 fn daily_year(year: Year, readings: Size, wettest_day: TotalTenths) -> YearSummary {
-  YearSummary { year, readings, bursts: [Burst { start: 0, tenths: wettest_day }] }
+  YearSummary { year, readings, bursts: [Burst { start: 0, size: 1, tenths: wettest_day }] }
 }
 
 expect readings_per_year(2023, 5) == 105_120
@@ -33,7 +33,7 @@ test "an excluded year neither feeds an estimate nor lengthens the record" {
 }
 
 test "a year with no whole window of some width doesn't count for that width" {
-  (short, long) = (Burst { start: 0, tenths: 10 }, Burst { start: 0, tenths: 15 })
+  (short, long) = (Burst { start: 0, size: 1, tenths: 10 }, Burst { start: 0, size: 2, tenths: 15 })
   history = History(60, [
     YearSummary { year: 2021, readings: 8760, bursts: [short, long] },
     YearSummary { year: 2022, readings: 8000, bursts: [short] },
@@ -41,24 +41,4 @@ test "a year with no whole window of some width doesn't count for that width" {
   expect history.design_depth(1, 2) == 10
   expect history.design_depth(2, 2) is none
   expect history.years_without_window(1) == [] and history.years_without_window(2) == [2022]
-}
-
-test "a window may end in the next year, but not start there" {
-  readings: List<Tenths?> = [0, 0, 5, 7, 90]
-  expect heaviest_in_year(readings, 3, 1) == Burst { start: 2, tenths: 5 }
-  expect heaviest_in_year(readings, 3, 2) == Burst { start: 2, tenths: 12 }
-}
-
-test "wherever the gaps fall, a longer duration has no less rain" (
-  year: List<Tenths?>,
-  next_day: [Tenths?; 4],
-) {
-  // The dry spell gives each width a whole window.
-  dry_spell: List<Tenths?> = [0, 0, 0, 0]
-  readings = dry_spell + year + copy next_day[..]
-  totals = List.filled_by(4, at => {
-    heaviest_in_year(readings, readings.size - 4, at + 1)?.tenths else panic("it has a window")
-  })
-
-  expect totals.is_sorted()
 }

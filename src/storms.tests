@@ -12,7 +12,7 @@ test "a table lists the periods that it refuses" {
     YearSummary {
       year: 2000 + i,
       readings: 730,
-      bursts: [Burst { start: 0, tenths: 100 * (i + 1) }],
+      bursts: [Burst { start: 0, size: 1, tenths: 100 * (i + 1) }],
     }
   })
 

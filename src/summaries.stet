@@ -6,19 +6,20 @@ import server/db { Tx }
 import ./access { Technician }
 import ./gauges { Gauge }
 import ./history { History, YearSummary }
-import ./units { Interval, Tenths, TotalTenths }
+import ./units { Interval, Tenths, TotalTenths, Width }
 import ./windows { Burst }
 
 data StoredSummary is Row {
   year: Year,
   readings: Size,
   burst_starts: List<Size>,
+  burst_sizes: List<Width>,
   burst_tenths: List<TotalTenths>,
 }
 
 fn StoredSummary.summary(self) -> YearSummary {
   bursts = List.filled_by(@burst_starts.size, at => {
-    Burst { start: @burst_starts[at], tenths: @burst_tenths[at] }
+    Burst { start: @burst_starts[at], size: @burst_sizes[at], tenths: @burst_tenths[at] }
   })
 
   // allow(slow-guard): it's one more pass over the bursts that were just read.
@@ -46,10 +47,13 @@ pub fn refresh(technician: Technician, edit tx: Tx, gauge: Gauge, changed_days: 
     if summary.readings == 0 { continue }
 
     starts = summary.bursts.map(burst => burst.start)
+    sizes = summary.bursts.map(burst => burst.size)
     totals = summary.bursts.map(burst => burst.tenths)
     tx.execute("""
-      insert into {technician.years()} (gauge_id, year, readings, burst_starts, burst_tenths)
-      values ({gauge.id}, {year}, {summary.readings}, {starts}::integer[], {totals}::integer[])
+      insert into {technician.years()}
+        (gauge_id, year, readings, burst_starts, burst_sizes, burst_tenths)
+      values ({gauge.id}, {year}, {summary.readings},
+        {starts}::integer[], {sizes}::integer[], {totals}::integer[])
       """)
   }
 }
@@ -76,12 +80,14 @@ fn read_year(edit tx: Tx, gauge: Gauge, year: Year) -> List<Tenths?> {
   readings
 }
 
+// `readings` has all of the year's, and then the next day's. A burst belongs to the year that it
+// starts in, so a storm on New Year's Eve isn't cut in two.
 fn summarize(year: Year, interval: Interval, readings: [Tenths?]) -> YearSummary {
   year_size = history.readings_per_year(year, interval)
   var bursts = List<Burst>()
   for width in 1..=history.readings_per_day(interval) {
     // If every window of this width has a gap, so does every wider one.
-    bursts.push(history.heaviest_in_year(readings, year_size, width) else break)
+    bursts.push(windows.heaviest(readings, year_size, width) else break)
   }
 
   present = readings[..year_size].count(reading => reading is not none)

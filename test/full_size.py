@@ -11,6 +11,8 @@ import subprocess
 import time
 import urllib.error
 import urllib.request
+from bisect import bisect_left
+from collections import namedtuple
 from concurrent.futures import ThreadPoolExecutor
 from datetime import datetime, timedelta
 from fractions import Fraction
@@ -59,7 +61,7 @@ def slots_of(year):
 
 
 def make_record():
-    """Returns 5-minute readings, with gaps inside storms and a long outage in 2013."""
+    """Returns 5-minute readings, with gaps in and around storms, all through 2017, and for weeks of 2013."""
     readings = [0] * MAX_SPAN
     for _ in range(1500):
         start, peak = rng.randrange(MAX_SPAN - 100), rng.randrange(2, 120)
@@ -67,6 +69,11 @@ def make_record():
             readings[at] = None if rng.random() < 0.02 else rng.randrange(peak)
     for at in slots_of(2013)[20_000:32_000]:
         readings[at] = None
+    for at in slots_of(2017):
+        if rng.random() < 0.02:
+            readings[at] = None
+    cloudburst = slots_of(2011)[50_000]
+    readings[cloudburst : cloudburst + 5] = [None, 900, 900, 900, None]
     new_year = slots_of(2016).start
     readings[new_year - 6 : new_year + 6] = [200] * 12
     return readings
@@ -75,6 +82,9 @@ def make_record():
 RECORD = make_record()
 RAIN_BEFORE = [0, *accumulate(tenths or 0 for tenths in RECORD)]
 PRESENT_BEFORE = [0, *accumulate(tenths is not None for tenths in RECORD)]
+GAPS = [at for at, tenths in enumerate([*RECORD, None]) if tenths is None]
+
+Run = namedtuple("Run", "tenths size start")
 
 
 def is_usable(year):
@@ -83,17 +93,24 @@ def is_usable(year):
     return Fraction(present, len(slots)) >= Fraction(9, 10)
 
 
+def run_from(start, width):
+    """Returns the run that lasts until the next gap, or for `width` readings."""
+    end = min(start + width, GAPS[bisect_left(GAPS, start)])
+    return Run(RAIN_BEFORE[end] - RAIN_BEFORE[start], end - start, start)
+
+
 @cache
+def model_runs(minutes):
+    width, heaviest = minutes // 5, {}
+    for year in filter(is_usable, YEARS):
+        runs = [run_from(start, width) for start in slots_of(year)]
+        if any(run.size == width for run in runs):
+            heaviest[year] = max(runs, key=lambda run: (run.tenths, run.size, -run.start))
+    return heaviest
+
+
 def model_maxima(minutes):
-    width = minutes // 5
-    return {
-        year: max(
-            RAIN_BEFORE[at + width] - RAIN_BEFORE[at]
-            for at in slots_of(year)
-            if PRESENT_BEFORE[at + width] - PRESENT_BEFORE[at] == width
-        )
-        for year in filter(is_usable, YEARS)
-    }
+    return {year: run.tenths for year, run in model_runs(minutes).items()}
 
 
 def model_excess(design):
