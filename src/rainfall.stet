@@ -51,6 +51,7 @@ data RankedYear {
   rank: Size,
   year: Year,
   starts_at: Moment,
+  covered_minutes: Minutes,
   depth_mm: Millimeters,
   return_period_years: frequency.Years,
 }
@@ -73,6 +74,7 @@ fn show_maxima(_: SignedIn<Text>, edit tx: Tx, id: Id<Gauges>, window: Window) -
       rank: at + 1,
       year,
       starts_at: new_year + 1m * (burst.start * record.interval),
+      covered_minutes: burst.size * record.interval,
       depth_mm: Millimeters.units(burst.tenths),
       return_period_years: frequency.return_period_at(at + 1, ranked.size),
     }

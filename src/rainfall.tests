@@ -142,6 +142,16 @@ fn set_up_hourly(readings: [Str]) -> TestClient {
   tess
 }
 
+// Returns a line for each year, with the wettest first.
+fn runs(client: TestClient, minutes: Int) -> List<Text> {
+  reply = client.get("/gauges/1/maxima?minutes={minutes}")
+  List.filled_by(reply.int_at("maxima.size"), at => {
+    depth = reply.json_at("maxima.{at}.depth_mm")
+    hour = reply.text_at("maxima.{at}.starts_at").replace(":00:00.000Z", "")
+    "{depth} from {hour} for {reply.int_at("maxima.{at}.covered_minutes")}"
+  })
+}
+
 const storms_between_gaps: [Str] = [
   "2020-06-01T03,", "2020-06-01T04,40", "2020-06-01T05,40", "2020-06-01T06,",
   "2021-06-01T03,", "2021-06-01T04,40", "2021-06-01T05,40", "2021-06-01T06,",
@@ -153,6 +163,7 @@ test "a storm between two gaps counts for the longer durations too" {
   with_server(() => {
     tess = set_up_hourly(storms_between_gaps)
     for minutes in [120, 180, 1440] { expect ranked(tess, minutes) == ["2020 80.0", "2021 80.0"] }
+    expect runs(tess, 180) == ["80.0 from 2020-06-01T04 for 120", "80.0 from 2021-06-01T04 for 120"]
 
     storm = `{"minutes":180,"return_period_years":2,"depth_mm":80.0,"intensity_mm_per_hour":26.7}`
     expect tess.get(three_hour_storm).body == storm
@@ -176,5 +187,49 @@ test "a culvert that a storm between two gaps overflows is undersized" {
     expect assessment.json_at("undersized.flow_m3s") == "3.704"
     expect assessment.json_at("undersized.excess_m3s") == "2.704"
     expect assessment.int_at("undersized.percent_of_capacity") == 371
+  })
+}
+
+test "filling a gap lengthens the run" {
+  with_server(() => {
+    tess = set_up_hourly(storms_between_gaps)
+    expect upload(tess, 1, "2021-06-01T06:00:00Z,5.0").status() == 200
+    expect runs(tess, 180) == ["85.0 from 2021-06-01T04 for 180", "80.0 from 2020-06-01T04 for 120"]
+    expect tess.get(three_hour_storm).json_at("depth_mm") == "82.5"
+  })
+}
+
+test "two runs aren't joined across a gap" {
+  with_server(() => {
+    tess =
+      set_up_hourly(["2021-06-01T04,30", "2021-06-01T05,", "2021-06-01T06,40", "2021-06-01T07,"])
+    expect runs(tess, 180)[0] == "40.0 from 2021-06-01T06 for 60"
+  })
+}
+
+test "a whole window wins a tie with an earlier, shorter run" {
+  with_server(() => {
+    tess =
+      set_up_hourly(["2021-06-01T03,", "2021-06-01T04,40", "2021-06-01T05,", "2021-09-01T12,40"])
+    expect runs(tess, 180)[0] == "40.0 from 2021-09-01T10 for 180"
+  })
+}
+
+test "a run takes in the dry readings between its gaps" {
+  with_server(() => {
+    tess = set_up_hourly(["2021-06-01T03,", "2021-06-01T05,25", "2021-06-01T08,"])
+    expect runs(tess, 360)[0] == "25.0 from 2021-06-01T04 for 240"
+  })
+}
+
+test "short runs don't make a year count for a duration that it has no whole window of" {
+  with_server(() => {
+    tess = set_up(2020, 2021, interval_minutes: 60)
+    gaps = dry_years(2020, 2021, 11 * 60).replace(",0", ",")
+    expect upload(tess, 1, gaps, replaces: true).status() == 200
+    expect runs(tess, 600).size == 2 and runs(tess, 660) == []
+    expect tess.get("/gauges/1/maxima?minutes=660").json_at("years_without_window") == "[2020,2021]"
+    expect tess.get("/gauges/1/storm?minutes=660&return_period_years=2").text_at("code")
+      == "record_too_short"
   })
 }

@@ -133,6 +133,10 @@ def check_rainfall(technician):
     for minutes in (5, 35, 60, 1440):
         shown = call(technician, f"/gauges/1/maxima?minutes={minutes}")
         assert {row["year"]: row["depth_mm"] * 10 for row in shown["maxima"]} == model_maxima(minutes)
+        for row in shown["maxima"]:
+            run = model_runs(minutes)[row["year"]]
+            assert row["starts_at"] == f"{(START + timedelta(minutes=run.start * 5)).isoformat()}.000Z"
+            assert row["covered_minutes"] == run.size * 5
         assert shown["excluded_years"] == [2013, 2020]
     call(technician, "/gauges/1/storm?minutes=60&return_period_years=10", status=422)
 
