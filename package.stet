@@ -8,3 +8,7 @@ limits src/main.stet
   // One file says which rows a statement can reach. Plain SQL can reach any (stet doc POSTGRES).
   only src/access may use server/tables
   nobody may use db.unchecked
+
+  // These write with no caller, so they're only for the server's start.
+  only src/summaries may use src/access.outdated_years
+  only src/main may use src/summaries.refresh_outdated

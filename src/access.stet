@@ -124,6 +124,12 @@ Years is tables.Shared { name = "gauge_year" }
 pub fn years() -> sql.Rows<Years> { Years.rows().read_only() }
 pub fn Technician.years(self) -> sql.Writable<Years, sql.Everyone> { Years.rows() }
 
+// The summaries that only looked at whole windows. The server replaces them as it starts, when
+// there's no caller.
+pub fn outdated_years() -> sql.Writable<Years, sql.Everyone> {
+  Years.rows().where("burst_sizes is null")
+}
+
 pub type Roads {}
 Roads is tables.Shared { name = "road" }
 

@@ -1,6 +1,7 @@
 // Design rainfall for culverts: an HTTP service on Postgres. Any number of copies can share the
 // database. NOTES.md has the rules that must always hold, and README.md says what checks each.
 
+import backoff
 import cores
 import keys
 import settings
@@ -18,6 +19,7 @@ import ./rainfall
 import ./readings
 import ./reports
 import ./roads
+import ./summaries
 
 fn add_routes(edit router: http.Router<Text>) {
   accounts.add_routes(edit router)
@@ -50,6 +52,11 @@ fn main() {
   // handler has checked is still true when it commits.
   var opened = db.open_from_settings(db.all_serializable())
   opened.migrate<database.Migrations>()
+
+  // This can take minutes, so it waits out a database that's away for up to about one.
+  with Db = opened {
+    backoff.retry_any_failure(() => summaries.refresh_outdated(), max_attempts: 15)
+  }
 
   // Up to four cores serve requests. They share what's created above, and the database's
   // connections. Each has its own copy of anything that's created inside this call.

@@ -3,7 +3,8 @@
 import sql { Row }
 import time { Date, Year }
 import server/db { Tx }
-import ./access { Technician }
+import server/row_ids { Id }
+import ./access { Gauges, Technician, Years }
 import ./gauges { Gauge }
 import ./history { History, YearSummary }
 import ./units { Interval, Tenths, TotalTenths, Width }
@@ -41,21 +42,42 @@ pub fn refresh(technician: Technician, edit tx: Tx, gauge: Gauge, changed_days: 
     years.add(day.year)
   }
 
-  for year in years {
-    summary = summarize(year, gauge.interval_minutes, read_year(edit tx, gauge, year))
-    tx.execute("delete from {technician.years()} where gauge_id = {gauge.id} and year = {year}")
-    if summary.readings == 0 { continue }
+  for year in years { refresh_year(technician.years(), edit tx, gauge, year) }
+}
 
-    starts = summary.bursts.map(burst => burst.start)
-    sizes = summary.bursts.map(burst => burst.size)
-    totals = summary.bursts.map(burst => burst.tenths)
-    tx.execute("""
-      insert into {technician.years()}
-        (gauge_id, year, readings, burst_starts, burst_sizes, burst_tenths)
-      values ({gauge.id}, {year}, {summary.readings},
-        {starts}::integer[], {sizes}::integer[], {totals}::integer[])
-      """)
+data GaugeYear is Row { gauge_id: Id<Gauges>, year: Year }
+
+// Summarizes again each year whose summary is outdated. Each has its own transaction, so if this
+// is cut short, calling it again carries on from there.
+pub fn refresh_outdated() {
+  outdated = access.outdated_years()
+  for row in db.all<GaugeYear>("select gauge_id, year from {outdated} order by gauge_id, year") {
+    db.transaction(tx => {
+      // Another copy of the server may have got here first.
+      year = tx.one<Year>("""
+        select year from {outdated} where gauge_id = {row.gauge_id} and year = {row.year} for update
+        """)
+        else return
+
+      gauge = gauges.find(edit tx, row.gauge_id)
+      refresh_year(outdated, edit tx, gauge, year)
+    })
   }
+}
+
+fn refresh_year(rows: sql.Writable<Years, sql.Everyone>, edit tx: Tx, gauge: Gauge, year: Year) {
+  summary = summarize(year, gauge.interval_minutes, read_year(edit tx, gauge, year))
+  tx.execute("delete from {rows} where gauge_id = {gauge.id} and year = {year}")
+  if summary.readings == 0 { return }
+
+  starts = summary.bursts.map(burst => burst.start)
+  sizes = summary.bursts.map(burst => burst.size)
+  totals = summary.bursts.map(burst => burst.tenths)
+  tx.execute("""
+    insert into {rows} (gauge_id, year, readings, burst_starts, burst_sizes, burst_tenths)
+    values ({gauge.id}, {year}, {summary.readings},
+      {starts}::integer[], {sizes}::integer[], {totals}::integer[])
+    """)
 }
 
 data StoredDay is Row { day: Date, tenths: List<Tenths?> }
