@@ -24,8 +24,13 @@ pub fn estimate(maxima: [TotalTenths], period: ReturnPeriod) -> TotalTenths? {
 
   if period > maxima.size { return none }
 
-  ranked = maxima.sorted_by(depth => -depth)
-  depth_at(ranked, period)
+  depth_at(wettest_first(maxima), period)
+}
+
+fn wettest_first(maxima: [TotalTenths]) -> List<TotalTenths> {
+  claim is_permutation(result, maxima) and is_wettest_first(result)
+
+  maxima.sorted_by(depth => -depth)
 }
 
 spec fn is_wettest_first(ranked: [TotalTenths]) -> Bool {
@@ -50,4 +55,63 @@ pub proof fn rarer_is_no_lighter(maxima: [TotalTenths], common: ReturnPeriod, ra
   claim if estimate(maxima, rare) is some(rare_depth) {
     estimate(maxima, common) is some(common_depth) and common_depth <= rare_depth
   }
+}
+
+// True if both have the same years, and none has more rain in `drier`.
+pub spec fn is_no_wetter(drier: [TotalTenths], wetter: [TotalTenths]) -> Bool {
+  drier.size == wetter.size and every at in 0..drier.size { drier[at] <= wetter[at] }
+}
+
+// If each year has at least as much rain, so has the estimate, however the years' ranks change.
+pub proof fn wetter_is_no_lighter(
+  drier: [TotalTenths],
+  wetter: [TotalTenths],
+  period: ReturnPeriod,
+) {
+  require is_no_wetter(drier, wetter)
+  claim if estimate(wetter, period) is some(wetter_depth) {
+    estimate(drier, period) is some(drier_depth) and drier_depth <= wetter_depth
+  }
+
+  if period <= drier.size {
+    (low, high) = (wettest_first(drier), wettest_first(wetter))
+    (rank, remainder) = ((drier.size + 1) / period, (drier.size + 1) % period)
+    rank_is_no_lighter(drier, wetter, rank - 1)
+    rank_is_no_lighter(drier, wetter, rank)
+    line_is_no_lower((low[rank - 1], low[rank]), (high[rank - 1], high[rank]), remainder, period)
+  }
+}
+
+// Each pair has the depths at two neighboring ranks.
+proof fn line_is_no_lower(low: (Int, Int), high: (Int, Int), remainder: Int, period: Int) {
+  require 0 <= remainder < period and low.1 <= low.0 <= high.0 and low.1 <= high.1 <= high.0
+  claim low.0 - (low.0 - low.1) * remainder / period
+    <= high.0 - (high.0 - high.1) * remainder / period
+
+  prove (high.0 - low.0) * remainder <= (high.0 - low.0) * period
+  prove low.1 * remainder <= high.1 * remainder
+}
+
+proof fn rank_is_no_lighter(drier: [TotalTenths], wetter: [TotalTenths], at: Int) {
+  require is_no_wetter(drier, wetter) and 0 <= at < drier.size
+  claim wettest_first(drier)[at] <= wettest_first(wetter)[at]
+
+  depth = wettest_first(drier)[at]
+  more_years_reach(drier, wetter, depth)
+  rank_reaches(wettest_first(drier), at, depth)
+  rank_reaches(wettest_first(wetter), at, depth)
+}
+
+proof fn more_years_reach(drier: [TotalTenths], wetter: [TotalTenths], depth: Int) {
+  require is_no_wetter(drier, wetter)
+  claim drier.count(seen => seen >= depth) <= wetter.count(seen => seen >= depth)
+
+  if drier.size > 0 { more_years_reach(drier[1..], wetter[1..], depth) }
+}
+
+proof fn rank_reaches(ranked: [TotalTenths], at: Int, depth: Int) {
+  require is_wettest_first(ranked) and 0 <= at < ranked.size
+  claim (ranked[at] >= depth) == (ranked.count(seen => seen >= depth) > at)
+
+  if at > 0 { rank_reaches(ranked[1..], at - 1, depth) }
 }

@@ -105,3 +105,54 @@ pub fn History.design_depth(self, width: Width, period: ReturnPeriod) -> TotalTe
 
   frequency.estimate(@maxima(width).map(maximum => maximum.burst.tenths), period)
 }
+
+pub spec fn History.has_same_years(self, short: Width, long: Width) -> Bool {
+  every summary in @years {
+    if @is_usable(summary) {
+      (summary.burst(short) is none) == (summary.burst(long) is none)
+    }
+  }
+}
+
+// A storm never gets lighter as its duration grows, so long as it rests on the same years.
+pub proof fn longer_storm_is_no_lighter(
+  record: History,
+  short: Width,
+  long: Width,
+  period: ReturnPeriod,
+) {
+  require short <= long and record.has_same_years(short, long)
+  claim if record.design_depth(long, period) is some(longer) {
+    record.design_depth(short, period) is some(shorter) and shorter <= longer
+  }
+
+  maxima_never_fall(record, short, long)
+  frequency.wetter_is_no_lighter(
+    record.maxima(short).map(maximum => maximum.burst.tenths),
+    record.maxima(long).map(maximum => maximum.burst.tenths),
+    period,
+  )
+}
+
+proof fn maxima_never_fall(record: History, short: Width, long: Width) {
+  require short <= long and record.has_same_years(short, long)
+  claim record.maxima(short).size == record.maxima(long).size
+    and every at, maximum in record.maxima(short) {
+      maximum.burst.tenths <= record.maxima(long)[at].burst.tenths
+    }
+
+  decreases record.years.size
+
+  if record.years.last() is some(last) {
+    earlier = History { ..record, years: record.years[..record.years.size - 1] }
+    maxima_never_fall(earlier, short, long)
+    if long <= last.bursts.size { bursts_never_fall(last, short - 1, long - 1) }
+  }
+}
+
+proof fn bursts_never_fall(summary: YearSummary, from: Int, to: Int) {
+  require 0 <= from <= to < summary.bursts.size
+  claim summary.bursts[from].tenths <= summary.bursts[to].tenths
+
+  if from < to { bursts_never_fall(summary, from, to - 1) }
+}

@@ -42,3 +42,18 @@ test "a year with no whole window of some width doesn't count for that width" {
   expect history.design_depth(2, 2) is none
   expect history.years_without_window(1) == [] and history.years_without_window(2) == [2022]
 }
+
+fn hourly_year(year: Year, totals: [TotalTenths]) -> YearSummary {
+  bursts = List.filled_by(totals.size, at => Burst { start: 0, size: at + 1, tenths: totals[at] })
+  YearSummary { year, readings: 8000, bursts }
+}
+
+test "a longer storm is lighter only if it rests on other years" {
+  history = History(60, [
+    hourly_year(2021, [10, 40, 40]),
+    hourly_year(2022, [20, 20, 20]),
+    hourly_year(2023, [90, 90]),
+  ])
+  expect history.design_depth(1, 2) == 20 and history.design_depth(2, 2) == 40
+  expect history.design_depth(3, 2) == 30 and history.years_without_window(3) == [2023]
+}
