@@ -87,9 +87,6 @@ proof fn line_is_no_lower(low: (Int, Int), high: (Int, Int), remainder: Int, per
   require 0 <= remainder < period and low.1 <= low.0 <= high.0 and low.1 <= high.1 <= high.0
   claim low.0 - (low.0 - low.1) * remainder / period
     <= high.0 - (high.0 - high.1) * remainder / period
-
-  prove (high.0 - low.0) * remainder <= (high.0 - low.0) * period
-  prove low.1 * remainder <= high.1 * remainder
 }
 
 proof fn rank_is_no_lighter(drier: [TotalTenths], wetter: [TotalTenths], at: Int) {
@@ -98,7 +95,6 @@ proof fn rank_is_no_lighter(drier: [TotalTenths], wetter: [TotalTenths], at: Int
 
   depth = wettest_first(drier)[at]
   more_years_reach(drier, wetter, depth)
-  rank_reaches(wettest_first(drier), at, depth)
   rank_reaches(wettest_first(wetter), at, depth)
 }
 
