@@ -31,6 +31,7 @@ None.
 - Of a year's runs with equal totals, its maximum is the longest, and then the earliest.
 - A usable year with no whole window of some length doesn't count for that length, and is listed in
   `years_without_window`.
+- A T-year storm takes at least T years that count for its duration.
 - Years with equal maxima get consecutive ranks, with the earlier first.
 - A time of concentration is rounded down to whole readings. A culvert is unassessed if that time is
   under one reading (`gauge_too_coarse`) or over a day (`longer_than_a_day`), or if its storm is
