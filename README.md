@@ -39,7 +39,7 @@ api "$rex" /reports/1/review --json '{"decision": "approve"}'
 
 ### Upgrading
 If a database was loaded by a build whose maxima have no `covered_minutes`, the server works its years
-out again from the stored readings before it listens. That takes about a second for each year of
+out again from the stored readings before it listens. That takes a second or two for each year of
 1-minute readings, and under a tenth of that for 5-minute ones. If it's stopped, the next start carries
 on. From then on such a build won't start on that database, and one that's still running can't load
 readings.

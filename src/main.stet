@@ -51,6 +51,10 @@ fn main() {
   // Transactions behave as if they ran one at a time, across all copies of the server. So what a
   // handler has checked is still true when it commits.
   var opened = db.open_from_settings(db.all_serializable())
+
+  // A transaction is idle while a year is summarized. For 1-minute readings on a slow machine, that
+  // can take longer than the usual 3 s.
+  opened.idle_transaction_timeout = 10s
   opened.migrate<database.Migrations>()
 
   // This can take minutes, so it waits out a database that's away for up to about one.
