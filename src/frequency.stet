@@ -11,10 +11,38 @@ pub fn return_period_at(rank: Size, years: Size) -> Years {
   Years.from_ratio(years + 1, rank, :half_even) else panic("a record has under 10,000 years")
 }
 
+// True if the year at this rank had this depth, in whichever order equal years are ranked.
+pub spec fn is_at_rank(maxima: [TotalTenths], rank: Int, depth: Int) -> Bool {
+  maxima.count(seen => seen > depth) < rank <= maxima.count(seen => seen >= depth)
+}
+
+// True if `depth` is `part / whole` of the way from `wetter` to `drier`, rounded up.
+pub spec fn is_on_line(depth: Int, wetter: Int, drier: Int, part: Int, whole: Int) -> Bool {
+  (depth - 1) * whole < wetter * (whole - part) + drier * part <= depth * whole
+}
+
+// True if `depth` is what README.md's method reads at rank (n + 1) / period.
+pub spec fn recurs_every(maxima: [TotalTenths], period: ReturnPeriod, depth: Int) -> Bool {
+  (rank, part) = ((maxima.size + 1) / period, (maxima.size + 1) % period)
+  any wetter in maxima {
+    any drier in maxima {
+      is_at_rank(maxima, rank, wetter)
+        and is_at_rank(maxima, rank + 1, drier)
+        and is_on_line(depth, wetter, drier, part, period)
+    }
+  }
+}
+
 // Returns the depth that recurs every `period` years, or none if the record is too short to tell.
 // A depth between two ranks lies on the straight line between them, and is rounded up.
 pub fn estimate(maxima: [TotalTenths], period: ReturnPeriod) -> TotalTenths? {
   claim (result is none) == (period > maxima.size)
+  claim if result is some(depth) { recurs_every(maxima, period, depth) }
+
+  // Nobody designs for too little: the storm wasn't exceeded more often than its period says.
+  claim if result is some(depth) {
+    maxima.count(seen => seen > depth) * period <= maxima.size + 1
+  }
 
   // Nothing is extrapolated: the gauge has seen a year with at least that much, and one with at
   // most that much.
@@ -24,7 +52,10 @@ pub fn estimate(maxima: [TotalTenths], period: ReturnPeriod) -> TotalTenths? {
 
   if period > maxima.size { return none }
 
-  depth_at(wettest_first(maxima), period)
+  ranked = wettest_first(maxima)
+  proof position_gives_rank(ranked, (ranked.size + 1) / period - 1)
+  proof position_gives_rank(ranked, (ranked.size + 1) / period)
+  depth_at(ranked, period)
 }
 
 fn wettest_first(maxima: [TotalTenths]) -> List<TotalTenths> {
@@ -42,7 +73,10 @@ spec fn is_wettest_first(ranked: [TotalTenths]) -> Bool {
 // Returns the depth at rank (n + 1) / period.
 fn depth_at(ranked: [TotalTenths], period: ReturnPeriod) -> TotalTenths {
   proved require period <= ranked.size and is_wettest_first(ranked)
-  claim ranked[(ranked.size + 1) / period] <= result <= ranked[(ranked.size + 1) / period - 1]
+  spec whole_rank = (ranked.size + 1) / period
+  spec part = (ranked.size + 1) % period
+  claim ranked[whole_rank] <= result <= ranked[whole_rank - 1]
+  claim is_on_line(result, ranked[whole_rank - 1], ranked[whole_rank], part, period)
 
   (rank, remainder) = ((ranked.size + 1) / period, (ranked.size + 1) % period)
   (wetter, drier) = (ranked[rank - 1], ranked[rank])
@@ -103,6 +137,16 @@ proof fn more_years_reach(drier: [TotalTenths], wetter: [TotalTenths], depth: In
   claim drier.count(seen => seen >= depth) <= wetter.count(seen => seen >= depth)
 
   if drier.size > 0 { more_years_reach(drier[1..], wetter[1..], depth) }
+}
+
+proof fn position_gives_rank(ranked: [TotalTenths], at: Int) {
+  require is_wettest_first(ranked) and 0 <= at < ranked.size
+  claim is_at_rank(ranked, at + 1, ranked[at])
+
+  depth = ranked[at]
+  rank_reaches(ranked, at, depth)
+  rank_reaches(ranked, at, depth + 1)
+  count_same(ranked, seen => seen > depth, seen => seen >= depth + 1)
 }
 
 proof fn rank_reaches(ranked: [TotalTenths], at: Int, depth: Int) {
