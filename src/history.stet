@@ -24,15 +24,47 @@ pub data YearSummary { year: Year, readings: Size = 0, bursts: List<Burst> = [] 
 
 pub fn YearSummary.burst(self, width: Width) -> Burst? { @bursts.get(width - 1) }
 
-pub data History { interval: Interval, years: List<YearSummary> }
+pub type History { pub readonly interval: Interval, pub readonly years: List<YearSummary> }
+  // No year is skipped, or there twice.
+  claim are_consecutive(@years)
+
+spec fn are_consecutive(years: [YearSummary]) -> Bool {
+  every at, summary in years { summary.year == years[0].year + at }
+}
+
+// True if `years` runs from the first stored year to the last, has each of them as it is, and has
+// only empty years besides.
+pub spec fn fills_in(years: [YearSummary], stored: [YearSummary]) -> Bool {
+  years.first() == stored.first()
+    and years.last() == stored.last()
+    and every summary in stored { years.has(summary) }
+    and every summary in years {
+      stored.has(summary) or (summary.readings == 0 and summary.bursts.is_empty())
+    }
+}
 
 // `stored` has the years with any readings, in order. This adds the empty years between them, so
 // that those are listed as excluded too.
 pub fn History.new(interval: Interval, take stored: List<YearSummary>) -> History {
+  require every at in 1..stored.size { stored[at - 1].year < stored[at].year }
+
+  claim result.interval == interval and fills_in(result.years, old stored)
+
   var years = List<YearSummary>()
-  for summary in take stored {
+  for at, summary in take stored {
+    invariant are_consecutive(years) and fills_in(years, (old stored)[..at])
+
+    spec before = years
     if years.last()?.year is some(previous) {
-      for year in previous + 1..summary.year { years.push(YearSummary { year }) }
+      for year in previous + 1..summary.year {
+        invariant are_consecutive(years) and before.is_prefix_of(years)
+        invariant years.size == before.size + year - previous - 1
+        invariant every added in years[before.size..] {
+          added.readings == 0 and added.bursts.is_empty()
+        }
+
+        years.push(YearSummary { year })
+      }
     }
 
     years.push(summary)

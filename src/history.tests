@@ -22,6 +22,12 @@ test "years with no readings at all are listed as excluded" {
   expect History(1440, []).excluded_years() == []
 }
 
+test "a history can span every year that a reading may have" {
+  history = History(1440, [daily_year(1700, 365, 10), daily_year(9999, 365, 20)])
+  expect history.usable_years().map(coverage => coverage.year) == [1700, 9999]
+  expect history.excluded_years().size == 9999 - 1701
+}
+
 test "an excluded year neither feeds an estimate nor lengthens the record" {
   history = History(1440, [
     daily_year(2021, 365, 100),
