@@ -76,6 +76,10 @@ pub fn History.new(interval: Interval, take stored: List<YearSummary>) -> Histor
 pub data Coverage is Json { year: Year, expected_readings: Size, missing_readings: Int }
 
 fn History.coverage(self, summary: YearSummary) -> Coverage {
+  claim result.year == summary.year
+    and result.expected_readings == readings_per_year(summary.year, @interval)
+    and summary.readings + result.missing_readings == result.expected_readings
+
   expected_readings = readings_per_year(summary.year, @interval)
   Coverage {
     year: summary.year,
@@ -93,17 +97,25 @@ fn History.is_usable(self, summary: YearSummary) -> Bool {
 }
 
 pub fn History.usable_years(self) -> List<Coverage> {
+  claim result == @years.filter(summary => @is_usable(summary)).map(summary => @coverage(summary))
+
   @years.filter_map(summary => if @is_usable(summary) { @coverage(summary) } else { none })
 }
 
 pub fn History.excluded_years(self) -> List<Coverage> {
   claim every summary in @years { @is_usable(summary) or result.has(@coverage(summary)) }
+  claim result
+    == @years.filter(summary => not @is_usable(summary)).map(summary => @coverage(summary))
 
   @years.filter_map(summary => if @is_usable(summary) { none } else { @coverage(summary) })
 }
 
 // Returns the usable years whose gaps are so frequent that every window of this width has one.
 pub fn History.years_without_window(self, width: Width) -> List<Year> {
+  claim result == @years
+    .filter(summary => @is_usable(summary) and summary.bursts.size < width)
+    .map(summary => summary.year)
+
   @years.filter_map(summary => {
     if @is_usable(summary) and summary.burst(width) is none { summary.year } else { none }
   })
@@ -122,6 +134,17 @@ pub fn History.maxima(self, width: Width) -> List<Maximum> {
   claim result.size
     == @years.count(summary => @is_usable(summary) and summary.burst(width) is not none)
 
+  // No such year is left out, and none counts twice.
+  claim every summary in @years {
+    if @is_usable(summary) and summary.burst(width) is some(burst) {
+      result.has(Maximum { year: summary.year, burst })
+    }
+  }
+
+  claim every later in 0..result.size {
+    every earlier in 0..later { result[earlier].year < result[later].year }
+  }
+
   @years.filter_map(summary => {
     if not @is_usable(summary) { return none }
     Maximum { year: summary.year, burst: try summary.burst(width) }
@@ -131,11 +154,23 @@ pub fn History.maxima(self, width: Width) -> List<Maximum> {
 // Returns the depth that recurs every `period` years, or none if the record can't support that.
 pub fn History.design_depth(self, width: Width, period: ReturnPeriod) -> TotalTenths? {
   claim (result is none) == (period > @maxima(width).size)
+  claim if result is some(depth) {
+    frequency.recurs_every(@maxima(width).map(maximum => maximum.burst.tenths), period, depth)
+  }
 
   // Excluded years never make a record seem long enough.
   claim if result is not none { period <= @years.count(summary => @is_usable(summary)) }
 
   frequency.estimate(@maxima(width).map(maximum => maximum.burst.tenths), period)
+}
+
+// For any duration, each year of the record is in just one of the three lists that a designer sees.
+pub proof fn each_year_is_listed_once(record: History, width: Width, summary: YearSummary) {
+  require record.years.has(summary)
+  claim Int(record.maxima(width).any(maximum => maximum.year == summary.year))
+      + Int(record.excluded_years().any(coverage => coverage.year == summary.year))
+      + Int(record.years_without_window(width).has(summary.year))
+    == 1
 }
 
 pub spec fn History.has_same_years(self, short: Width, long: Width) -> Bool {
