@@ -7,7 +7,7 @@ import server/row_ids { Id }
 import ./access { Gauges, Technician, Years }
 import ./gauges { Gauge }
 import ./history { History, YearSummary }
-import ./units { Interval, Tenths, TotalTenths, Width }
+import ./units { Interval, Tenths, TotalTenths, Width, minutes_per_day }
 import ./windows { Burst }
 
 data StoredSummary is Row {
@@ -102,12 +102,41 @@ fn read_year(edit tx: Tx, gauge: Gauge, year: Year) -> List<Tenths?> {
   readings
 }
 
+spec fn is_summary_of(
+  summary: YearSummary,
+  year: Year,
+  interval: Interval,
+  readings: [Tenths?],
+) -> Bool {
+  year_size = history.readings_per_year(year, interval)
+  summary.year == year
+    and year_size <= readings.size
+    and summary.readings == year_size - readings[..year_size].count(reading => reading is none)
+    and every width in 1..=minutes_per_day / interval {
+      summary.burst(width) == windows.heaviest(readings, year_size, width)
+    }
+}
+
 // `readings` has all of the year's, and then the next day's. A burst belongs to the year that it
 // starts in, so a storm on New Year's Eve isn't cut in two.
 fn summarize(year: Year, interval: Interval, readings: [Tenths?]) -> YearSummary {
+  require readings.size
+    == history.readings_per_year(year, interval) + history.readings_per_day(interval)
+
+  claim is_summary_of(result, year, interval, readings)
+
+  // So the bursts always pass YearSummary's test of their order.
+  claim never panics
+
   year_size = history.readings_per_year(year, interval)
   var bursts = List<Burst>()
   for width in 1..=history.readings_per_day(interval) {
+    invariant bursts.size == width - 1
+    invariant every at, burst in bursts { windows.heaviest(readings, year_size, at + 1) == burst }
+    invariant every at in 1..bursts.size { bursts[at - 1].tenths <= bursts[at].tenths }
+
+    proof windows.longer_is_no_lighter(readings, year_size, max(width - 1, 1), width)
+
     // If every window of this width has a gap, so does every wider one.
     bursts.push(windows.heaviest(readings, year_size, width) else break)
   }
