@@ -82,24 +82,76 @@ fn refresh_year(rows: sql.Writable<Years, sql.Everyone>, edit tx: Tx, gauge: Gau
 
 data StoredDay is Row { day: Date, tenths: List<Tenths?> }
 
-// Returns an item for each interval of the year and of the day after it, so that a day with no row
-// is a gap like any other.
 fn read_year(edit tx: Tx, gauge: Gauge, year: Year) -> List<Tenths?> {
+  claim if succeeds {
+    result.size == readings_with_next_day(year, gauge.interval_minutes)
+  }
+
+  claim if succeeds {
+    any lay_out(from, _, _, _) returned laid_out {
+      from.year == year and from.month == 1 and from.day == 1 and laid_out == result
+    }
+  }
+
   (first, last) = (Date { year, month: 1, day: 1 }, Date { year: year + 1, month: 1, day: 1 })
   stored = tx.all<StoredDay>("""
     select day, tenths from {access.days()}
-    where gauge_id = {gauge.id} and day between {first} and {last}
+    where gauge_id = {gauge.id} and day between {first} and {last} order by day
     """)
+  lay_out(first, last, history.readings_per_day(gauge.interval_minutes), stored)
+}
 
-  per_day = history.readings_per_day(gauge.interval_minutes)
+spec fn holds_day(readings: [Tenths?], start: Int, row: StoredDay) -> Bool {
+  every slot, reading in row.tenths { readings.get(start + slot) == some(reading) }
+}
+
+// Returns an item for each interval from `first` through `last`, so that a day with no row is a gap
+// like any other.
+fn lay_out(first: Date, last: Date, per_day: Width, stored: [StoredDay]) -> List<Tenths?> {
+  // A row of another size would run into the next day, or leave a false gap.
+  require every row in stored { row.tenths.size == per_day }
+  require every at in 1..stored.size {
+    stored[at - 1].day.day_number() < stored[at].day.day_number()
+  }
+
+  claim result.size == (time.days_between(first, last) + 1) * per_day
+
+  // Each stored reading is at its own time, and all other times are gaps.
+  claim every row in stored {
+    holds_day(result, time.days_between(first, row.day) * per_day, row)
+  }
+
+  claim every at, reading in result {
+    reading is none or any row in stored { time.days_between(first, row.day) == at / per_day }
+  }
+
   missing: Tenths? = none
   var readings = List.filled((time.days_between(first, last) + 1) * per_day, missing)
-  for row in stored {
+  for done, row in stored {
+    invariant every earlier in stored[..done] {
+      holds_day(readings, time.days_between(first, earlier.day) * per_day, earlier)
+    }
+
     start = time.days_between(first, row.day) * per_day
-    for slot, reading in row.tenths { readings[start + slot] = reading }
+    prove every earlier in stored[..done] { earlier.day.day_number() < row.day.day_number() }
+    prove every earlier in stored[..done] {
+      time.days_between(first, earlier.day) * per_day + per_day <= start
+    }
+
+    spec before = readings
+    for slot, reading in row.tenths {
+      invariant every at in 0..start { readings.get(at) == before.get(at) }
+      invariant every at in 0..slot { readings.get(start + at) == some(row.tenths[at]) }
+
+      readings[start + slot] = reading
+    }
   }
 
   readings
+}
+
+spec fn readings_with_next_day(year: Year, interval: Interval) -> Int {
+  history.readings_per_year(year, interval) + minutes_per_day / interval
 }
 
 spec fn is_summary_of(
@@ -120,8 +172,7 @@ spec fn is_summary_of(
 // `readings` has all of the year's, and then the next day's. A burst belongs to the year that it
 // starts in, so a storm on New Year's Eve isn't cut in two.
 fn summarize(year: Year, interval: Interval, readings: [Tenths?]) -> YearSummary {
-  require readings.size
-    == history.readings_per_year(year, interval) + history.readings_per_day(interval)
+  proved require readings.size == readings_with_next_day(year, interval)
 
   claim is_summary_of(result, year, interval, readings)
 

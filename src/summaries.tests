@@ -11,6 +11,14 @@ import ./scene { test_keys }
 with scenarios
 with Keys, keys.KeyChecks = test_keys()
 
+test "days are laid out across a leap day, and one with no row is a gap" {
+  (first, last) = (Date { year: 2020, month: 2, day: 28 }, Date { year: 2020, month: 3, day: 1 })
+  stored = [StoredDay { day: first, tenths: [1, none] }, StoredDay { day: last, tenths: [0, 4] }]
+  expect lay_out(first, last, 2, stored) == [1, none, none, none, 0, 4]
+}
+
+// ## Upgrading
+
 const outdated_rows: Sql = embed "summaries_outdated.sql"
 
 // The database has the migrations before add_gauge_year_burst_sizes. The scene starts the server.
