@@ -21,6 +21,9 @@ import ./reports
 import ./roads
 import ./summaries
 
+// No route can change a reading and leave the summaries behind.
+claim never uses access.Technician.days except [readings.save_days]
+
 fn add_routes(edit router: http.Router<Text>) {
   accounts.add_routes(edit router)
   gauges.add_routes(edit router)

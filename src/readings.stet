@@ -62,6 +62,10 @@ fn load(
   options: LoadOptions,
   file: http.Body,
 ) -> Loaded {
+  // A reading is replaced only at the technician's word, and one refusal stops the whole file.
+  claim before Day.put(_, _, may_replace) { may_replace == options.replace }
+  claim before save_days(_, _, _, _) { not Day.put returned :refused }
+
   // The lock has a gauge's loads take turns, so that one doesn't do all of its work and then lose.
   gauge = error.found(tx.find_for_update<Gauge>(technician.gauges(), id))
   readings = reading_file.parse(file.bytes, gauge.interval_minutes, Clock.now())
@@ -86,13 +90,27 @@ fn load(
     if change is not :unchanged { changed.add(reading.day) }
   }
 
+  save_days(technician, edit tx, gauge, days.values().filter(day => changed.has(day.day)))
+  loaded
+}
+
+// A claim in main.stet keeps this the only way to write readings.
+fn save_days(technician: Technician, edit tx: Tx, gauge: Gauge, days: [Day]) {
+  claim if succeeds {
+    any summaries.refresh(_, _, refreshed, dates) returned _ {
+      refreshed == gauge and every day in days { dates.has(day.day) }
+    }
+  }
+
+  // Summaries are made from the new readings.
+  claim before summaries.refresh(_, _, _, _) { Tx.insert_all returned _ }
+
   _ = tx.insert_all(
     technician.days(),
-    days.values().filter(day => changed.has(day.day)),
+    days,
     on_conflict: "(gauge_id, day) do update set tenths = excluded.tenths",
   )
-  summaries.refresh(technician, edit tx, gauge, changed)
-  loaded
+  summaries.refresh(technician, edit tx, gauge, Set.of(days.map(day => day.day)))
 }
 
 fn differs(starts_at: Moment) -> error.Error {

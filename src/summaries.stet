@@ -34,15 +34,36 @@ pub fn history_of(edit tx: Tx, gauge: Gauge) -> History {
   History(gauge.interval_minutes, stored.map(row => row.summary()))
 }
 
-// Summarizes again each year with a window that can reach one of these days.
-pub fn refresh(technician: Technician, edit tx: Tx, gauge: Gauge, changed_days: Set<Date>) {
+// True if a window that starts in this year can reach this day.
+spec fn reaches(year: Int, day: Date) -> Bool {
+  day.year == year or (day.year == year + 1 and day.month == 1 and day.day == 1)
+}
+
+fn years_reaching(days: Set<Date>) -> Set<Year> {
+  claim every year: Year {
+    result.has(year) == any day in days { reaches(year, day) }
+  }
+
   var years = Set<Year>()
-  for day in changed_days {
+  for day in days {
     if day.day_of_year() == 1 { years.add(day.year - 1) }
     years.add(day.year)
   }
 
-  for year in years { refresh_year(technician.years(), edit tx, gauge, year) }
+  years
+}
+
+// Summarizes again each year with a window that can reach one of these days.
+pub fn refresh(technician: Technician, edit tx: Tx, gauge: Gauge, changed_days: Set<Date>) {
+  claim every stale: Year {
+    if succeeds and any day in changed_days { reaches(stale, day) } {
+      refresh_year(gauge: gauge, year: stale) returned _
+    }
+  }
+
+  for year in years_reaching(changed_days) {
+    refresh_year(technician.years(), edit tx, gauge, year)
+  }
 }
 
 data GaugeYear is Row { gauge_id: Id<Gauges>, year: Year }
