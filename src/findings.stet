@@ -28,27 +28,97 @@ pub data GaugeTable { gauge: Gauge, rainfall: RainfallTable }
 // The list of undersized culverts, and the rainfall table of each gauge that it rests on.
 pub data Findings is Json { roads: List<RoadList>, gauges: List<GaugeTable> }
 
+// True if looking up this id gave this gauge.
+spec fn was_read(gauge_id: Id<Gauges>, gauge: Gauge) -> Bool {
+  any gauges.find(_, asked) returned found { asked == gauge_id and found == gauge }
+}
+
+// True if the culvert was assessed by its own design, on the record of its own gauge.
+spec fn has_own_assessment(item: Assessed) -> Bool {
+  any summaries.history_of(_, gauge) returned record {
+    was_read(item.culvert.gauge_id, gauge)
+      and item.assessment == flow.assess(item.culvert.design, record)
+  }
+}
+
+spec fn has_own_rainfall(shown: GaugeTable) -> Bool {
+  any summaries.history_of(_, gauge) returned record {
+    gauge == shown.gauge and shown.rainfall == storms.rainfall_table(record)
+  }
+}
+
+spec fn has_all(assessed: [Assessed], chosen: [Culvert]) -> Bool {
+  every culvert in chosen { assessed.any(item => item.culvert == culvert) }
+}
+
 // Covers every road if `road_id` is none. The same data always gives the same findings, in the same
 // order, which is how a report is known to be current.
 pub fn current(edit tx: Tx, road_id: Id<Roads>?) -> Findings {
-  chosen_roads: List<Road> = match road_id {
-    some(id) => [error.found(tx.find<Road>(access.roads(), id))]
-    none => tx.all<Road>("select * from {access.roads()} order by id")
+  // Every road and culvert that's read is ranked, once, and the ranking is what's shown.
+  claim before ranking.by_road(ranked_roads, _) {
+    any read_roads(_, asked) returned found { asked == road_id and found == ranked_roads }
   }
 
-  chosen = tx.all<Culvert>("select * from {culverts.on_road(road_id)} order by gauge_id, id")
+  claim before ranking.by_road(_, ranked) {
+    any read_culverts(_, asked) returned found {
+      asked == road_id and ranked.size == found.size and has_all(ranked, found)
+    }
+  }
+
+  claim before ranking.by_road(_, ranked) {
+    every item in ranked { has_own_assessment(item) }
+  }
+
+  claim if succeeds {
+    any ranking.by_road(_, _) returned lists { lists == result.roads }
+  }
+
+  claim if succeeds {
+    every shown in result.gauges { has_own_rainfall(shown) }
+  }
+
+  chosen_roads = read_roads(edit tx, road_id)
+  chosen = read_culverts(edit tx, road_id)
   var assessed = List<Assessed>(), tables = List<GaugeTable>()
-  for gauge_id, at_gauge in chosen.group_by(culvert => culvert.gauge_id) {
+  by_gauge = group_by_gauge(chosen)
+  for done, (gauge_id, at_gauge) in by_gauge {
+    invariant assessed.size == by_gauge[..done].sum(group => group.1.size)
+    invariant every group in by_gauge[..done] { has_all(assessed, group.1) }
+    invariant every item in assessed { has_own_assessment(item) }
+    invariant every shown in tables { has_own_rainfall(shown) }
+
     gauge = gauges.find(edit tx, gauge_id)
     record = summaries.history_of(edit tx, gauge)
-    for culvert in at_gauge {
-      assessed.push(Assessed { culvert, assessment: flow.assess(culvert.design, record) })
-    }
+    assessed.append(at_gauge.map(culvert => Assessed {
+      culvert,
+      assessment: flow.assess(culvert.design, record),
+    }))
 
     tables.push(GaugeTable { gauge, rainfall: storms.rainfall_table(record) })
   }
 
   Findings { roads: ranking.by_road(chosen_roads, assessed), gauges: tables }
+}
+
+fn group_by_gauge(chosen: [Culvert]) -> List<(Id<Gauges>, List<Culvert>)> {
+  claim result.sum(group => group.1.size) == chosen.size
+  claim every culvert in chosen { result.any(group => group.1.has(culvert)) }
+  claim every group in result { group.1.all(culvert => culvert.gauge_id == group.0) }
+
+  groups = chosen.group_by(culvert => culvert.gauge_id)
+  proof sum_by_groups(chosen, culvert => culvert.gauge_id, groups, _ => 1)
+  groups.map((gauge_id, at_gauge) => (gauge_id, at_gauge))
+}
+
+fn read_roads(edit tx: Tx, road_id: Id<Roads>?) -> List<Road> {
+  match road_id {
+    some(id) => [error.found(tx.find<Road>(access.roads(), id))]
+    none => tx.all<Road>("select * from {access.roads()} order by id")
+  }
+}
+
+fn read_culverts(edit tx: Tx, road_id: Id<Roads>?) -> List<Culvert> {
+  tx.all<Culvert>("select * from {culverts.on_road(road_id)} order by gauge_id, id")
 }
 
 fn show_findings(_: SignedIn<Text>, edit tx: Tx, filter: RoadFilter) -> Findings {

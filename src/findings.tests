@@ -70,3 +70,35 @@ test "the list follows a corrected reading" {
     expect listed(office.designer.get("/undersized")) == ["Route 9: #1 km 4 0.100"]
   })
 }
+
+test "ranks run across gauges, and roads that tie are in the order of their names" {
+  with_server(() => {
+    office = scene.set_up_office()
+    (tess, dana) = (office.technician, office.designer)
+
+    // Gauge 2 has the same years as gauge 1, and twice its storm.
+    expect scene.add_gauge(tess, "High Moor", 1440).status() == 201
+    lines = scene.dry_years(2020, 2021, 1440).replace(",0", ",200")
+    expect scene.upload(tess, 2, lines).int_at("added") == 731
+
+    expect dana.post("/roads", `{"name":"Airport Road"}`).status() == 201
+    add_culvert(dana, 1, "moor", "1.5")
+    add_culvert(dana, 1, "creek", "0.6")
+    add_culvert(dana, 2, "moor", "1.6")
+    add_culvert(dana, 3, "creek", "0.5")
+    for id in [1, 3] {
+      expect dana.patch("/culverts/{id}", `{"gauge_id":2}`).status() == 200
+    }
+
+    reply = dana.get("/undersized")
+    expect listed(reply) == [
+      "Airport Road: #1 creek 0.500",
+      "Route 9: #1 moor 0.500",
+      "Route 9: #3 creek 0.400",
+      "Valley Road: #3 moor 0.400",
+    ]
+    for id in [1, 2] {
+      expect reply.json_at("gauges.{id - 1}.rainfall") == dana.get("/gauges/{id}/table").body
+    }
+  })
+}

@@ -187,6 +187,21 @@ def check_report(designer, reviewer):
         ] == undersized
         assert listed["adequate_count"] == len(model) - len(unassessed) - len(undersized)
 
+    check_ranking(report["findings"]["roads"])
+
+
+def check_ranking(roads):
+    def excesses(listed):
+        return [row["demand"]["excess_m3s"] for row in listed["undersized"]]
+
+    everywhere = [excess for listed in roads for excess in excesses(listed)]
+    for listed in roads:
+        ranks = [1 + sum(other > excess for other in everywhere) for excess in excesses(listed)]
+        assert [row["rank"] for row in listed["undersized"]] == ranks
+
+    order = [(-max(excesses(listed), default=0), listed["road"]["name"]) for listed in roads]
+    assert order == sorted(order)
+
 
 def wait_for_server():
     for _ in range(300):
