@@ -45,8 +45,27 @@ pub data TableRow {
 
 pub data RainfallTable is Json { excluded_years: List<Year>, rows: List<TableRow> }
 
+// True if the row has the storm of each usual period that the record supports, and refuses the
+// rest.
+pub spec fn TableRow.is_drawn_from(self, record: History) -> Bool {
+  if @minutes % record.interval != 0 { return false }
+
+  width = @minutes / record.interval
+  @years_of_record == record.maxima(width).size
+    and @years_without_window == record.years_without_window(width)
+    and @refused_return_periods == table_periods.filter(period => period > @years_of_record)
+    and @storms.map(storm => storm.return_period_years)
+      == table_periods.filter(period => period <= @years_of_record)
+    and every storm in @storms {
+      design_storm(record, @minutes, storm.return_period_years) == storm
+    }
+}
+
 // Has a row for the gauge's own interval, and for each usual duration that's a multiple of it.
 pub fn rainfall_table(record: History) -> RainfallTable {
+  claim every row in result.rows { row.is_drawn_from(record) }
+  claim result.excluded_years == record.excluded_years().map(coverage => coverage.year)
+
   var rows: List<TableRow> = [table_row(record, record.interval)]
   for minutes in table_minutes {
     if minutes > record.interval and minutes % record.interval == 0 {
@@ -59,6 +78,8 @@ pub fn rainfall_table(record: History) -> RainfallTable {
 
 fn table_row(record: History, minutes: Minutes) -> TableRow {
   require minutes % record.interval == 0
+
+  claim result.minutes == minutes and result.is_drawn_from(record)
 
   width = minutes / record.interval
   var row = TableRow {
