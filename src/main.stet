@@ -24,6 +24,9 @@ import ./summaries
 // No route can change a reading and leave the summaries behind.
 claim never uses access.Technician.days except [readings.save_days]
 
+// Nor can one approve a report without the check in `review`.
+claim never uses access.Reviewer.reports except [reports.review]
+
 fn add_routes(edit router: http.Router<Text>) {
   accounts.add_routes(edit router)
   gauges.add_routes(edit router)
