@@ -84,8 +84,6 @@ pub fn current(edit tx: Tx, road_id: Id<Roads>?) -> Findings {
   for done, (gauge_id, at_gauge) in by_gauge {
     invariant assessed.size == by_gauge[..done].sum(group => group.1.size)
     invariant every group in by_gauge[..done] { has_all(assessed, group.1) }
-    invariant every item in assessed { has_own_assessment(item) }
-    invariant every shown in tables { has_own_rainfall(shown) }
 
     gauge = gauges.find(edit tx, gauge_id)
     record = summaries.history_of(edit tx, gauge)

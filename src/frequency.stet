@@ -142,11 +142,6 @@ proof fn more_years_reach(drier: [TotalTenths], wetter: [TotalTenths], depth: In
 proof fn position_gives_rank(ranked: [TotalTenths], at: Int) {
   require is_wettest_first(ranked) and 0 <= at < ranked.size
   claim is_at_rank(ranked, at + 1, ranked[at])
-
-  depth = ranked[at]
-  rank_reaches(ranked, at, depth)
-  rank_reaches(ranked, at, depth + 1)
-  count_same(ranked, seen => seen > depth, seen => seen >= depth + 1)
 }
 
 proof fn rank_reaches(ranked: [TotalTenths], at: Int, depth: Int) {

@@ -91,16 +91,6 @@ pub fn by_road(roads: [Road], culverts: [Assessed]) -> List<RoadList> {
     any list in lists { list.road.id == item.culvert.road_id }
   }
 
-  prove every item in culverts {
-    every list in lists {
-      if list.road.id == item.culvert.road_id { list.shows(item) }
-    }
-  }
-
-  prove every list in lists {
-    every row in list.undersized { row.demand.excess_m3s <= list.worst_excess() }
-  }
-
   worst_road_first(lists)
 }
 

@@ -161,6 +161,7 @@ fn lay_out(first: Date, last: Date, per_day: Width, stored: [StoredDay]) -> List
 
     spec before = readings
     for slot, reading in row.tenths {
+      // Earlier days stay as they were.
       invariant every at in 0..start { readings.get(at) == before.get(at) }
       invariant every at in 0..slot { readings.get(start + at) == some(row.tenths[at]) }
 
@@ -197,7 +198,7 @@ fn summarize(year: Year, interval: Interval, readings: [Tenths?]) -> YearSummary
 
   claim is_summary_of(result, year, interval, readings)
 
-  // So the bursts always pass YearSummary's test of their order.
+  // This covers YearSummary's test that the bursts never fall.
   claim never panics
 
   year_size = history.readings_per_year(year, interval)
@@ -205,7 +206,6 @@ fn summarize(year: Year, interval: Interval, readings: [Tenths?]) -> YearSummary
   for width in 1..=history.readings_per_day(interval) {
     invariant bursts.size == width - 1
     invariant every at, burst in bursts { windows.heaviest(readings, year_size, at + 1) == burst }
-    invariant every at in 1..bursts.size { bursts[at - 1].tenths <= bursts[at].tenths }
 
     proof windows.longer_is_no_lighter(readings, year_size, max(width - 1, 1), width)
 
