@@ -38,7 +38,8 @@ None.
   refused (`record_too_short`).
 - A culvert whose flow equals its capacity is adequate.
 - Culverts are ranked by their excess flow in m³/s, across all of a list's roads, and equal excesses
-  share a rank. Roads are in the order of their worst culverts, and then of their names.
+  share a rank. Roads are in the order of their worst culverts, and then of their names, by code
+  point, so "Z" comes before "a" and "Route 10" before "Route 9".
 - The names of gauges, of roads, and of a road's culverts are unique, whatever their case. Gauges and
   roads can't be changed or removed.
 - A reviewer approves a report: a saved copy of the list, for one road or for all, with the rainfall

@@ -90,18 +90,71 @@ It has three limits:
 NOTES.md has the finer rules.
 
 ## What's proved, and what's only tested
-The numbers are those of the rules in NOTES.md. The proofs are of calls that return, and don't see
-into SQL.
+The numbers are those of the rules in NOTES.md. The proofs are of calls that return. They don't see
+into SQL, so which rows a query finds or saves is only tested. So is the way that a route turns its
+request into a calculation, and the result into its reply.
 
-| Rule | Proved | Only tested, or checked as it runs |
-|-|-|-|
-| 1 | Given a year's readings, the burst that's found starts in that year, lasts at most the duration, has no gap and is the exact sum of its readings. No other such run holds more, and of those that hold as much it's the longest, and then the earliest. One is found just if a whole window starts in the year. | Reading the file, laying out a year's stored days, saving and showing its bursts, and working them out again on an upgrade. |
-| 2 | A year is usable just if it has 90% of its readings. Only usable years give maxima, and each other year in the history is listed as excluded. | Counting a year's readings, and adding the empty years to the history. |
-| 3 | A T-year storm is estimated just if T usable years have a window of that length. It lies between the least and the greatest of the maxima that it's given, and a rarer storm is never lighter. | That it's given the right maxima, and its exact value. |
-| 4 | A culvert that's assessed is undersized just if its storm's unrounded flow exceeds its capacity. Of the culverts given to a road's list, every undersized or unassessed one is on it, and the greatest excess comes first. | Finding a road's culverts and their gauges, the ranks' numbers, and the order of roads. |
-| 5 | Putting a reading into a day touches no other, and replaces a stored one only if that was asked for. | That a load and its summaries are saved together, through races, crashes and lost replies. |
-| 6 | The review route approves only after the check that the report is current has passed. | That check itself, and each route's role. The database refuses to change or delete a report's findings, or to record a second review, the author's or a non-reviewer's. |
-| 7 | Given a year's readings, the burst that's found for a longer duration is never lighter. Nor is a storm of the same return period, if the same usable years have a window of both durations. | That a year's bursts are still in that order is checked each time they're saved or read, and the proof about storms relies on that check. |
+**1. Bursts**
+- Proved: The days that are read for a year are laid out with each reading at its own time, and a gap
+  at every other. For each duration, the year's summary has a burst just if a whole window starts in
+  that year. That burst starts in the year, lasts at most the duration, has no gap and is the exact
+  sum of its readings. No other such run holds more, and of those that hold as much it's the longest,
+  and then the earliest.
+- Checked as it runs: Those days are distinct, and each has a day's worth of intervals.
+- Only tested: Reading the file, summarizing a year from its own days, saving the summary and reading
+  it back, ranking and showing the years' bursts, and working them out again on an upgrade.
 
-test/full_size.py compares the built server with an independent model, on the longest file that it
-takes and 1,000 culverts.
+**2. Excluded years**
+- Proved: A summary counts just its own year's readings, and a year is usable just if it has 90% of
+  them. A record has each year once, from the first summary that was read to the last, and a year
+  with no summary is empty. For any duration, each year is in exactly one list: the excluded years if
+  it isn't usable, or else `years_without_window` if it has no burst of that duration, or else the
+  maxima.
+- Checked as it runs: The summaries are read in order, with no year twice.
+
+**3. Estimates**
+- Proved: A T-year storm is estimated just if at least T usable years have a window of that length.
+  Its depth is what step 2 of the method gives, rounded up, from one maximum for each of those years.
+  It lies between the least and the greatest of them, at most (n + 1) / T of the n years exceeded it,
+  and a rarer storm is never lighter. Each row of a table has that storm for each period that the
+  record supports, and refuses the others.
+- Only tested: Which durations a table has, a storm's intensity, and the return period that's shown
+  beside a year's maximum.
+
+**4. The list**
+- Proved: Each culvert that's read is assessed once, on the record that's read for its own gauge. If
+  it can be assessed, it's undersized just if its storm's unrounded flow exceeds its capacity. Each
+  road that's read gets one list, which has all of its undersized and unassessed culverts, and counts
+  only the rest as adequate. The greatest excess comes first, and a rank is one more than the number
+  of culverts with a greater one. Roads are in the order of their worst culverts, and then of their
+  names.
+- Checked as it runs: Each culvert's road is among those that were read.
+- Only tested: The reason that's given for an unassessed culvert, `percent_of_capacity`, and that the
+  list comes with a table for each of its gauges.
+
+**5. Loads**
+- Proved: Putting a reading into a day touches no other, and replaces a stored one only if the request
+  asked for that. If one is refused, no day is saved. A load that succeeds has summarized again, after
+  saving its days, each year with a window that can reach one of them. No other code may ask for the
+  technician's right to write readings.
+- Only tested: That a load starts from the stored days and saves each one that it changed, and that
+  days and summaries are saved together, through races, crashes and lost replies.
+
+**6. Reports**
+- Proved: The review route approves only after the check that the report is current has passed. No
+  other code may ask for the reviewer's right to write reports.
+- Checked as it runs: The database refuses to change or delete a report's findings, or to record a
+  second review, the author's or a non-reviewer's.
+- Only tested: The check that a report is current, and each route's role.
+
+**7. Longer durations**
+- Proved: Whatever a year's readings are, its summary never has a lighter burst for a longer duration.
+  Nor is a storm of the same return period lighter, if the same usable years have a window of both
+  durations.
+- Checked as it runs: A summary that's read back is still in that order. The proof about storms relies
+  on that check.
+
+Two tests compare the whole server with independent models. src/loads.tests draws sequences of loads,
+corrections and withdrawals, around New Year and the limit on missing readings, and after each compares
+the readings, years, maxima and storms that are served. test/full_size.py runs the built server on the
+longest file that it takes, and 1,000 culverts.
