@@ -82,3 +82,27 @@ test "no other role can replace a reading" {
     expect depths(tess) == "1.0 null null null"
   })
 }
+
+test "a load that's repeated under its key doesn't undo a later correction" {
+  with_server(() => {
+    tess = set_up()
+    keyed = tess.with_header("idempotency-key", "june")
+    line = "2020-06-01T00:00:00Z,1"
+    first = upload(keyed, 1, line, replaces: true)
+    expect first.int_at("added") == 1
+    expect upload(tess, 1, "2020-06-01T00:00:00Z,2", replaces: true).int_at("replaced") == 1
+    expect upload(keyed, 1, line, replaces: true).body == first.body
+
+    expect scene.add_gauge(tess, "Ridge", 360).status() == 201
+    for other in [
+      upload(keyed, 1, "2020-06-01T00:00:00Z,3", replaces: true),
+      upload(keyed, 1, line, replaces: false),
+      upload(keyed, 2, line, replaces: true),
+    ] {
+      expect other.status() == 409 and other.text_at("code") == "key_reused"
+    }
+
+    expect upload(tess.with_header("idempotency-key", " "), 1, line).text_at("code") == "odd_key"
+    expect depths(tess) == "2.0 null null null"
+  })
+}
