@@ -8,16 +8,18 @@ import math
 import os
 import random
 import subprocess
+import threading
 import time
 import urllib.error
 import urllib.request
 from bisect import bisect_left
 from collections import namedtuple
 from concurrent.futures import ThreadPoolExecutor
+from contextlib import contextmanager
 from datetime import datetime, timedelta
 from fractions import Fraction
 from functools import cache
-from itertools import accumulate
+from itertools import accumulate, count
 
 ADMIN = "an admin token for this script"
 MAX_SPAN = 1_100_000
@@ -149,6 +151,39 @@ def check_costliest_file(technician):
     call(technician, "/gauges/2/readings", as_csv([0] + [None] * (MAX_SPAN - 1) + [0], 1), 413)
 
 
+@contextmanager
+def repeating(step):
+    """Calls step(0), step(1) and so on until the block ends. The block fails if a step did."""
+    done = threading.Event()
+
+    def repeat():
+        for turn in count():
+            step(turn)
+            if done.wait(0.1):
+                return
+
+    with ThreadPoolExecutor(1) as pool:
+        steps = pool.submit(repeat)
+        try:
+            yield
+        finally:
+            done.set()
+        steps.result()
+
+
+def check_load_beside_feed(technician):
+    """A long file is saved while another gauge reports its readings one at a time."""
+    archive = call(technician, "/gauges", {"name": "Archive", "interval_minutes": 1}, 201)["id"]
+    live = call(technician, "/gauges", {"name": "Live", "interval_minutes": 5}, 201)["id"]
+    long_file = as_csv([1] * MAX_SPAN, 1)
+
+    def report_reading(turn):
+        assert call(technician, f"/gauges/{live}/readings", as_csv([None] * turn + [1], 5))["added"] == 1
+
+    with repeating(report_reading):
+        assert call(technician, f"/gauges/{archive}/readings", long_file)["added"] == MAX_SPAN
+
+
 def check_report(designer, reviewer):
     for road in range(ROADS):
         call(designer, "/roads", {"name": f"Route {road}"}, 201)
@@ -218,6 +253,7 @@ try:
     technician = add_account("technician")
     check_rainfall(technician)
     check_costliest_file(technician)
+    check_load_beside_feed(technician)
     check_report(add_account("designer"), add_account("reviewer"))
 finally:
     server.terminate()
