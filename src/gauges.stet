@@ -22,6 +22,13 @@ pub fn find(edit tx: Tx, id: Id<Gauges>) -> Gauge {
   error.found(tx.find<Gauge>(access.gauges(), id))
 }
 
+// Waits for any other load of this gauge to end, and keeps the next one waiting until the commit.
+pub fn lock(technician: Technician, edit tx: Tx, id: Id<Gauges>) -> Gauge {
+  claim if succeeds { Tx.find_for_update returned _ }
+
+  error.found(tx.find_for_update<Gauge>(technician.gauges(), id))
+}
+
 fn list_gauges(_: SignedIn<Text>, paging: owned.Wanted<100>) -> Page<Gauge> {
   db.page<Gauge>(access.gauges(), "id", paging.page())
 }

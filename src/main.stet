@@ -27,6 +27,12 @@ claim never uses access.Technician.days except [readings.save_days]
 // Nor can one approve a report without the check in `review`.
 claim never uses access.Reviewer.reports except [reports.review]
 
+// Readings are saved in a transaction that no other write can make start over. It isn't
+// serializable, so it has to hold their gauge's lock.
+claim before readings.save_days(_, _, gauge, _) inside db.bulk_transaction {
+  any gauges.lock(_, _, _) returned locked { locked == gauge }
+}
+
 fn add_routes(edit router: http.Router<Text>) {
   accounts.add_routes(edit router)
   gauges.add_routes(edit router)

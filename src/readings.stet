@@ -66,8 +66,7 @@ fn load(
   claim before Day.put(_, _, may_replace) { may_replace == options.replace }
   claim before save_days(_, _, _, _) { not Day.put returned :refused }
 
-  // The lock has a gauge's loads take turns, so that one doesn't do all of its work and then lose.
-  gauge = error.found(tx.find_for_update<Gauge>(technician.gauges(), id))
+  gauge = gauges.lock(technician, edit tx, id)
   readings = reading_file.parse(file.bytes, gauge.interval_minutes, Clock.now())
 
   var dates = readings.map(reading => reading.day)
