@@ -61,11 +61,12 @@ fn main() {
   http_config.validate(host)
 
   // Transactions behave as if they ran one at a time, across all copies of the server. So what a
-  // handler has checked is still true when it commits.
+  // handler has checked is still true when it commits. Loads are the exception, which is safe since
+  // they read nothing that another kind of write can change.
   var opened = db.open_from_settings(db.all_serializable())
 
-  // A transaction is idle while a year is summarized. For 1-minute readings on a slow machine, that
-  // can take longer than the usual 3 s.
+  // A transaction is idle while an outdated year is summarized. For 1-minute readings on a slow
+  // machine, that can take longer than the usual 3 s.
   opened.idle_transaction_timeout = 10s
   opened.migrate<database.Migrations>()
 

@@ -1,10 +1,12 @@
 // Technicians load and correct a gauge's readings.
 import error
 import json { Json }
+import sha256
 import sql { Row }
 import time { Date }
 import server/db { Tx }
 import server/http { SignedIn }
+import server/repeats
 import server/row_ids { Id }
 import server/verbs { Verbs }
 import ./access { Gauges, Technician }
@@ -16,7 +18,7 @@ import ./units { Millimeters, Tenths }
 
 pub fn add_routes(edit router: http.Router<Text>) {
   router.with(http.Options { max_body: 40 << 20, cpu: 60s, time_limit: 2m }, group => {
-    group.change("POST /gauges/:id/readings", load)
+    group.write("POST /gauges/:id/readings", load_once)
   })
 
   router.query("GET /gauges/:id/readings/:day", show_day)
@@ -53,7 +55,47 @@ fn Day.put(edit self, reading: Reading, may_replace: Bool) -> Change {
 }
 
 data LoadOptions is http.Query { replace: Bool = false }
-data Loaded is Json { added: Int = 0, replaced: Int = 0, unchanged: Int = 0 }
+
+data Loaded { added: Int = 0, replaced: Int = 0, unchanged: Int = 0 }
+Loaded is Json { is_saved = true }
+
+// This isn't a `change`, since those are serializable. Postgres would take loads of different
+// gauges to conflict, and a long one would lose to a short one every time.
+fn load_once(
+  technician: Technician,
+  request: http.Request,
+  id: Id<Gauges>,
+  options: LoadOptions,
+  file: http.Body,
+) -> Loaded {
+  key = key_sent(technician, request, options, file)
+  outcome = db.bulk_transaction(tx => {
+    // A bulk transaction may idle for ever, so a server that froze would keep the gauge locked.
+    _ = tx.one<Text>("select set_config('idle_in_transaction_session_timeout', '1min', true)")
+    tx.once(key, same => load(technician, edit same, id, options, file))
+  })
+
+  match outcome {
+    :first(loaded) | :repeat(loaded) => loaded
+    :different => fail error.conflict("That key was for another request.", code: "key_reused")
+    :running => fail repeats.still_running()
+  }
+}
+
+fn key_sent(
+  technician: Technician,
+  request: http.Request,
+  options: LoadOptions,
+  file: http.Body,
+) -> repeats.Key? {
+  text = try request.header("idempotency-key")
+  if text.is_empty() {
+    fail error.bad_request("idempotency-key: can't be empty", code: "odd_key")
+  }
+
+  compared = (options.replace, sha256.sha256(file.bytes))
+  repeats.key(request, whose: "{technician.id}", text, compared)
+}
 
 fn load(
   technician: Technician,
