@@ -184,6 +184,20 @@ def check_load_beside_feed(technician):
         assert call(technician, f"/gauges/{archive}/readings", long_file)["added"] == MAX_SPAN
 
 
+def check_reads_during_load(technician):
+    """One line has two years of 1-minute readings summarized again, and nobody else waits for that."""
+    waits = []
+
+    def seconds_for(path, body=None):
+        began = time.monotonic()
+        call(technician, path, body)
+        return time.monotonic() - began
+
+    with repeating(lambda _: waits.append(seconds_for("/gauges"))):
+        load = seconds_for("/gauges/2/readings?replace=true", b"starts_at,depth_mm\n2011-01-01T00:00:00Z,0")
+    assert max(waits) < load / 3, (max(waits), load)
+
+
 def check_report(designer, reviewer):
     for road in range(ROADS):
         call(designer, "/roads", {"name": f"Route {road}"}, 201)
@@ -247,14 +261,23 @@ def wait_for_server():
     raise SystemExit("the server didn't start")
 
 
-server = subprocess.Popen([os.environ["PROGRAM"]], env={**os.environ, "ADMIN_TOKEN": ADMIN})
-try:
-    wait_for_server()
+@contextmanager
+def serving(**settings):
+    server = subprocess.Popen([os.environ["PROGRAM"]], env={**os.environ, "ADMIN_TOKEN": ADMIN, **settings})
+    try:
+        wait_for_server()
+        yield
+    finally:
+        server.terminate()
+        server.wait()
+
+
+with serving():
     technician = add_account("technician")
     check_rainfall(technician)
     check_costliest_file(technician)
     check_load_beside_feed(technician)
     check_report(add_account("designer"), add_account("reviewer"))
-finally:
-    server.terminate()
-    server.wait()
+
+with serving(STET_CORES="1"):
+    check_reads_during_load(technician)
