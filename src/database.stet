@@ -128,3 +128,8 @@ pub Migrations is db.Schema {
     ).block_rollback(),
   ]
 }
+
+// Without this, a server that froze in a bulk transaction would keep its locks for good.
+pub fn limit_idle_time(edit tx: db.Tx) {
+  _ = tx.one<Text>("select set_config('idle_in_transaction_session_timeout', '1min', true)")
+}

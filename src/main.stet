@@ -65,8 +65,7 @@ fn main() {
   // they read nothing that another kind of write can change.
   var opened = db.open_from_settings(db.all_serializable())
 
-  // A transaction is idle while an outdated year is summarized. For 1-minute readings on a slow
-  // machine, that can take longer than the usual 3 s.
+  // A transaction is idle while its core works out a long list, so allow more than the usual 3 s.
   opened.idle_transaction_timeout = 10s
   opened.migrate<database.Migrations>()
 

@@ -10,6 +10,7 @@ import server/repeats
 import server/row_ids { Id }
 import server/verbs { Verbs }
 import ./access { Gauges, Technician }
+import ./database
 import ./gauges { Gauge }
 import ./history
 import ./reading_file { Reading }
@@ -70,8 +71,7 @@ fn load_once(
 ) -> Loaded {
   key = key_sent(technician, request, options, file)
   outcome = db.bulk_transaction(tx => {
-    // A bulk transaction may idle for ever, so a server that froze would keep the gauge locked.
-    _ = tx.one<Text>("select set_config('idle_in_transaction_session_timeout', '1min', true)")
+    database.limit_idle_time(edit tx)
     tx.once(key, same => load(technician, edit same, id, options, file))
   })
 

@@ -1,10 +1,13 @@
 // Keeps a summary of each of a gauge's years beside its readings, so that an estimate needn't read
 // decades of them. A summary is saved in the same transaction as the readings that change it.
+import cores
+import error
 import sql { Row }
 import time { Date, Year }
 import server/db { Tx }
 import server/row_ids { Id }
 import ./access { Gauges, Technician, Years }
+import ./database
 import ./gauges { Gauge }
 import ./history { History, YearSummary }
 import ./units { Interval, Tenths, TotalTenths, Width, minutes_per_day }
@@ -73,7 +76,9 @@ data GaugeYear is Row { gauge_id: Id<Gauges>, year: Year }
 pub fn refresh_outdated() {
   outdated = access.outdated_years()
   for row in db.all<GaugeYear>("select gauge_id, year from {outdated} order by gauge_id, year") {
-    db.transaction(tx => {
+    db.bulk_transaction(tx => {
+      database.limit_idle_time(edit tx)
+
       // Another copy of the server may have got here first.
       year = tx.one<Year>("""
         select year from {outdated} where gauge_id = {row.gauge_id} and year = {row.year} for update
@@ -87,7 +92,7 @@ pub fn refresh_outdated() {
 }
 
 fn refresh_year(rows: sql.Writable<Years, sql.Everyone>, edit tx: Tx, gauge: Gauge, year: Year) {
-  summary = summarize(year, gauge.interval_minutes, read_year(edit tx, gauge, year))
+  summary = summarize_on_helper(year, gauge.interval_minutes, read_year(edit tx, gauge, year))
   tx.execute("delete from {rows} where gauge_id = {gauge.id} and year = {year}")
   if summary.readings == 0 { return }
 
@@ -191,10 +196,17 @@ spec fn is_summary_of(
     }
 }
 
+// A year of 1-minute readings takes a second or two, which would hold up the core's other requests.
+fn summarize_on_helper(year: Year, interval: Interval, readings: [Tenths?]) -> YearSummary {
+  proved require readings.size == readings_with_next_day(year, interval)
+
+  cores.compute(() => summarize(year, interval, readings)) else fail error.unavailable(code: "busy")
+}
+
 // `readings` has all of the year's, and then the next day's. A burst belongs to the year that it
 // starts in, so a storm on New Year's Eve isn't cut in two.
 fn summarize(year: Year, interval: Interval, readings: [Tenths?]) -> YearSummary {
-  proved require readings.size == readings_with_next_day(year, interval)
+  require readings.size == history.readings_per_year(year, interval) + minutes_per_day / interval
 
   claim is_summary_of(result, year, interval, readings)
 
