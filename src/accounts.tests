@@ -1,5 +1,6 @@
 import keys
-import server/scenarios
+import tasks
+import server/scenarios { wait }
 import ./scene { add_gauge, admin, test_keys, with_server }
 
 with scenarios
@@ -22,5 +23,21 @@ test "someone whose token is revoked can read nothing, and is still listed" {
     expect admin().delete("/accounts/2/token").status() == 204
     expect rex.get("/accounts").status() == 401
     expect admin().get("/accounts").json_at("items.1") == `{"id":2,"name":"rex","role":"reviewer"}`
+  })
+}
+
+test "an admin can't undo their own revocation with a request that they began before it" {
+  with_server(() => {
+    ada = scene.add_account("ada", :admin)
+    replies = tasks.map_index(2, i => {
+      if i == 0 {
+        return ada.with_slow_body(2s).post("/accounts/2/token", "        ")
+      }
+
+      wait(1s)
+      admin().delete("/accounts/2/token")
+    })
+
+    expect replies.map(reply => reply.status()) == [401, 204]
   })
 }
