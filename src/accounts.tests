@@ -1,6 +1,7 @@
 import keys
 import tasks
-import server/scenarios { wait }
+import server/scenarios { TestClient, wait }
+import ./access
 import ./scene { add_gauge, admin, test_keys, with_server }
 
 with scenarios
@@ -26,18 +27,57 @@ test "someone whose token is revoked can read nothing, and is still listed" {
   })
 }
 
+// Begins a request, has the admin end its token, and then finishes it. Returns its status.
+fn status_if_overtaken(
+  client: TestClient,
+  method: Str,
+  path: Str,
+  end_token: scenarios.Call,
+) -> Int {
+  replies = tasks.map_index(2, i => {
+    if i == 0 {
+      return client.with_slow_body(2s).call(method, path, `{      }`)
+    }
+
+    wait(1s)
+    end_token.send()
+  })
+
+  expect replies[1].status() is 201 | 204
+  replies[0].status()
+}
+
 test "an admin can't undo their own revocation with a request that they began before it" {
   with_server(() => {
     ada = scene.add_account("ada", :admin)
-    replies = tasks.map_index(2, i => {
-      if i == 0 {
-        return ada.with_slow_body(2s).post("/accounts/2/token", "        ")
+    expect status_if_overtaken(
+      ada,
+      "POST",
+      "/accounts/2/token",
+      admin().new_request("DELETE", "/accounts/2/token", ""),
+    ) == 401
+  })
+}
+
+// This finds each route by itself, including any that are added later.
+test "no write is let in once its token has been revoked or replaced" {
+  ending = each("DELETE", "POST")
+  with_server(() => {
+    writes = scenarios.served_routes().filter(route => route.0 != "GET")
+    expect not writes.is_empty()
+
+    var id = 1
+    for (method, pattern) in writes {
+      var statuses = List<Int>()
+      for role in access.Role.all {
+        client = scene.add_account(role.name, role)
+        id += 1
+        end_token = admin().new_request(ending, "/accounts/{id}/token", "")
+        statuses.push(status_if_overtaken(client, method, pattern.replace(":id", "1"), end_token))
       }
 
-      wait(1s)
-      admin().delete("/accounts/2/token")
-    })
-
-    expect replies.map(reply => reply.status()) == [401, 204]
+      // The three roles that may not use the route are refused at once.
+      expect (method, pattern, statuses.sorted()) == (method, pattern, [401, 403, 403, 403])
+    }
   })
 }
