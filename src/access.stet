@@ -6,6 +6,7 @@ import json { Json }
 import keys
 import sql { Row }
 import server/auth
+import server/db { Tx }
 import server/http { SignedIn, Staff }
 import server/row_ids { Id }
 import server/tables
@@ -20,62 +21,94 @@ pub Role is Json
 pub Role is Row
 
 // The first migration adds this account, which is an admin.
-const admin_id: Str = "1"
+const admin_id = 1
+
+// Who signed in, and with which stored token. There's no hash for ADMIN_TOKEN.
+pub type Bearer { account_id: Int, token_hash: [u8; 32]? }
 
 data TokenOwner is Row { id: Int, role: Role }
 
 // The admin's token is a setting. Every other is stored, as its hash.
-pub fn sign_in(request: http.SignInRequest, admin_token: keys.Key) -> auth.SignIn<Text> {
+pub fn sign_in(request: http.SignInRequest, admin_token: keys.Key) -> auth.SignIn<Bearer> {
   proof = auth.verify_key("ADMIN_TOKEN", request.bearer(), admin_token) catch e {
     return auth.key_unavailable(e)
   }
 
   if proof is not none {
-    return auth.by_proof_lookup(proof, _ => :found(copy admin_id, Int(Role.admin)))
+    return auth.by_proof_lookup_with_id(
+      proof,
+      _ => :found(Bearer { account_id: admin_id, token_hash: none }, Int(Role.admin)),
+      bearer => "{bearer.account_id}",
+    )
   }
 
-  auth.by_hash(request.bearer(), hash => {
-    owner = Accounts.whole().find_by_token<TokenOwner>("token_hash", hash) else return :unknown
-    :found("{owner.id}", Int(owner.role))
-  })
+  auth.by_hash_with_id(request.bearer(), hash => find_bearer(hash), bearer => "{bearer.account_id}")
+}
+
+fn find_bearer(token_hash: [u8; 32]) -> auth.LookupResult<Bearer> {
+  owner = Accounts.whole().find_by_token<TokenOwner>("token_hash", token_hash) else return :unknown
+  :found(Bearer { account_id: owner.id, token_hash }, Int(owner.role))
+}
+
+// A caller signs in before their request's body arrives, so a write has to look again.
+fn Bearer.check_token(self, edit tx: Tx) {
+  hash = @token_hash else return
+  if Accounts.whole().any_owner_lookup_in<TokenOwner>(edit tx, "token_hash", hash) is none {
+    fail error.new(401, "That token has been revoked or replaced.")
+  }
 }
 
 fn roles_other_than(role: Role) -> List<Str> {
   Role.all.filter(other => other != role).map(other => other.name)
 }
 
-// Returns the caller's account id, or fails with 403 if they have another role.
-fn account_in_role(caller: SignedIn<Text>, role: Role) -> Int {
+fn check_role(caller: SignedIn<Bearer>, role: Role) {
   claim succeeds == (caller.role == Int(role))
 
   if caller.role != Int(role) { fail error.forbidden("Only a {role} may do that.") }
-  caller.id.to_int() else panic("sign_in gives a number as the id")
+}
+
+// Returns the caller's account id, if they have this role and their token still works.
+fn account_in_role(caller: SignedIn<Bearer>, edit tx: Tx, role: Role) -> Int {
+  check_role(caller, role)
+  caller.id.check_token(edit tx)
+  caller.id.account_id
 }
 
 pub check Technician { pub id: Int }
 
-pub Technician is verbs.Caller<Text> {
+pub Technician is verbs.Caller<Bearer> {
   checks = roles_other_than(:technician)
-  fn admit(take by: SignedIn<Text>, _given: (), edit _tx: verbs.NoDatabase) -> Technician {
-    Technician { id: account_in_role(by, :technician) }
+  fn admit(take by: SignedIn<Bearer>, _given: (), edit tx: Tx) -> Technician {
+    Technician { id: account_in_role(by, edit tx, :technician) }
   }
 }
 
 pub check Designer { pub id: Int }
 
-pub Designer is verbs.Caller<Text> {
+pub Designer is verbs.Caller<Bearer> {
   checks = roles_other_than(:designer)
-  fn admit(take by: SignedIn<Text>, _given: (), edit _tx: verbs.NoDatabase) -> Designer {
-    Designer { id: account_in_role(by, :designer) }
+  fn admit(take by: SignedIn<Bearer>, _given: (), edit tx: Tx) -> Designer {
+    Designer { id: account_in_role(by, edit tx, :designer) }
   }
 }
 
 pub check Reviewer { pub id: Int }
 
-pub Reviewer is verbs.Caller<Text> {
+pub Reviewer is verbs.Caller<Bearer> {
   checks = roles_other_than(:reviewer)
-  fn admit(take by: SignedIn<Text>, _given: (), edit _tx: verbs.NoDatabase) -> Reviewer {
-    Reviewer { id: account_in_role(by, :reviewer) }
+  fn admit(take by: SignedIn<Bearer>, _given: (), edit tx: Tx) -> Reviewer {
+    Reviewer { id: account_in_role(by, edit tx, :reviewer) }
+  }
+}
+
+pub check Admin { staff: Staff<Bearer> }
+
+pub Admin is verbs.Caller<Bearer> {
+  checks = roles_other_than(:admin)
+  fn admit(take by: Staff<Bearer>, _given: (), edit tx: Tx) -> Admin {
+    by.id.check_token(edit tx)
+    Admin { staff: by }
   }
 }
 
@@ -93,8 +126,8 @@ Accounts is tables.Unowned {
 
 pub fn accounts() -> sql.Rows<Account> { Accounts.readable() }
 
-pub fn accounts_for_admin(admin: Staff<Text>) -> sql.Writable<Accounts, sql.Everyone> {
-  Accounts.whole().for_staff(admin)
+pub fn Admin.accounts(self) -> sql.Writable<Accounts, sql.Everyone> {
+  Accounts.whole().for_staff(@staff)
 }
 
 pub type Gauges {}

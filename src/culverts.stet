@@ -8,13 +8,13 @@ import server/owned
 import server/row
 import server/row_ids { Id }
 import server/verbs { Verbs }
-import ./access { Culverts, Designer, Gauges, Roads }
+import ./access { Bearer, Culverts, Designer, Gauges, Roads }
 import ./flow { Design }
 import ./gauges { Gauge }
 import ./names { Name }
 import ./roads { Road }
 
-pub fn add_routes(edit router: http.Router<Text>) {
+pub fn add_routes(edit router: http.Router<Bearer>) {
   router.read("GET /culverts", list_culverts)
   router.read("GET /culverts/:id", show_culvert)
   router.change("POST /culverts", add_culvert)
@@ -42,14 +42,14 @@ pub fn on_road(road_id: Id<Roads>?) -> sql.Rows<Culverts> {
 }
 
 fn list_culverts(
-  _: SignedIn<Text>,
+  _: SignedIn<Bearer>,
   filter: RoadFilter,
   paging: owned.Wanted<100>,
 ) -> Page<Culvert> {
   db.page<Culvert>(on_road(filter.road_id), "id", paging.page())
 }
 
-fn show_culvert(_: SignedIn<Text>, id: Id<Culverts>) -> Culvert {
+fn show_culvert(_: SignedIn<Bearer>, id: Id<Culverts>) -> Culvert {
   error.found(db.find<Culvert>(access.culverts(), id))
 }
 

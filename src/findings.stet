@@ -5,7 +5,7 @@ import server/db { Tx }
 import server/http { SignedIn }
 import server/row_ids { Id }
 import server/verbs { Verbs }
-import ./access { Culverts, Gauges, Roads }
+import ./access { Bearer, Culverts, Gauges, Roads }
 import ./culverts { Culvert, RoadFilter }
 import ./flow { Assessment }
 import ./gauges { Gauge }
@@ -18,7 +18,7 @@ import ./summaries
 // For a route that may assess every culvert.
 pub const limits = http.Options { cpu: 20s }
 
-pub fn add_routes(edit router: http.Router<Text>) {
+pub fn add_routes(edit router: http.Router<Bearer>) {
   router.query("GET /culverts/:id/assessment", show_assessment)
   router.with(limits, group => group.query("GET /undersized", show_findings))
 }
@@ -119,11 +119,11 @@ fn read_culverts(edit tx: Tx, road_id: Id<Roads>?) -> List<Culvert> {
   tx.all<Culvert>("select * from {culverts.on_road(road_id)} order by gauge_id, id")
 }
 
-fn show_findings(_: SignedIn<Text>, edit tx: Tx, filter: RoadFilter) -> Findings {
+fn show_findings(_: SignedIn<Bearer>, edit tx: Tx, filter: RoadFilter) -> Findings {
   current(edit tx, filter.road_id)
 }
 
-fn show_assessment(_: SignedIn<Text>, edit tx: Tx, id: Id<Culverts>) -> Assessment {
+fn show_assessment(_: SignedIn<Bearer>, edit tx: Tx, id: Id<Culverts>) -> Assessment {
   culvert = error.found(tx.find<Culvert>(access.culverts(), id))
   gauge = gauges.find(edit tx, culvert.gauge_id)
   flow.assess(culvert.design, summaries.history_of(edit tx, gauge))

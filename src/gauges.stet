@@ -7,11 +7,11 @@ import server/http { Created, SignedIn }
 import server/owned
 import server/row_ids { Id }
 import server/verbs { Verbs }
-import ./access { Gauges, Technician }
+import ./access { Bearer, Gauges, Technician }
 import ./names { Name }
 import ./units { Interval }
 
-pub fn add_routes(edit router: http.Router<Text>) {
+pub fn add_routes(edit router: http.Router<Bearer>) {
   router.read("GET /gauges", list_gauges)
   router.change("POST /gauges", add_gauge)
 }
@@ -29,7 +29,7 @@ pub fn lock(technician: Technician, edit tx: Tx, id: Id<Gauges>) -> Gauge {
   error.found(tx.find_for_update<Gauge>(technician.gauges(), id))
 }
 
-fn list_gauges(_: SignedIn<Text>, paging: owned.Wanted<100>) -> Page<Gauge> {
+fn list_gauges(_: SignedIn<Bearer>, paging: owned.Wanted<100>) -> Page<Gauge> {
   db.page<Gauge>(access.gauges(), "id", paging.page())
 }
 

@@ -9,7 +9,7 @@ import system
 import server/config
 import server/db { Db, Tx }
 import server/http
-import ./access { Role }
+import ./access { Bearer, Role }
 import ./accounts
 import ./culverts
 import ./database
@@ -33,7 +33,7 @@ claim before readings.save_days(_, _, gauge, _) inside db.bulk_transaction {
   any gauges.lock(_, _, _) returned locked { locked == gauge }
 }
 
-fn add_routes(edit router: http.Router<Text>) {
+fn add_routes(edit router: http.Router<Bearer>) {
   accounts.add_routes(edit router)
   gauges.add_routes(edit router)
   readings.add_routes(edit router)

@@ -6,7 +6,7 @@ import server/db { Tx }
 import server/http { SignedIn }
 import server/row_ids { Id }
 import server/verbs { Verbs }
-import ./access { Gauges }
+import ./access { Bearer, Gauges }
 import ./frequency
 import ./gauges
 import ./history { Coverage, History }
@@ -14,7 +14,7 @@ import ./storms { RainfallTable, Storm }
 import ./summaries
 import ./units { Millimeters, Minutes, ReturnPeriod, Width }
 
-pub fn add_routes(edit router: http.Router<Text>) {
+pub fn add_routes(edit router: http.Router<Bearer>) {
   router.query("GET /gauges/:id/years", show_years)
   router.query("GET /gauges/:id/maxima", show_maxima)
   router.query("GET /gauges/:id/table", show_table)
@@ -28,7 +28,7 @@ fn find_history(edit tx: Tx, id: Id<Gauges>) -> History {
 
 data YearList is Json { usable: List<Coverage>, excluded: List<Coverage> }
 
-fn show_years(_: SignedIn<Text>, edit tx: Tx, id: Id<Gauges>) -> YearList {
+fn show_years(_: SignedIn<Bearer>, edit tx: Tx, id: Id<Gauges>) -> YearList {
   record = find_history(edit tx, id)
   YearList { usable: record.usable_years(), excluded: record.excluded_years() }
 }
@@ -63,7 +63,7 @@ data Maxima is Json {
   years_without_window: List<Year>,
 }
 
-fn show_maxima(_: SignedIn<Text>, edit tx: Tx, id: Id<Gauges>, window: Window) -> Maxima {
+fn show_maxima(_: SignedIn<Bearer>, edit tx: Tx, id: Id<Gauges>, window: Window) -> Maxima {
   record = find_history(edit tx, id)
   width = window.width(record)
   ranked = record.maxima(width).sorted_by(maximum => -maximum.burst.tenths)
@@ -88,14 +88,14 @@ fn show_maxima(_: SignedIn<Text>, edit tx: Tx, id: Id<Gauges>, window: Window) -
   }
 }
 
-fn show_table(_: SignedIn<Text>, edit tx: Tx, id: Id<Gauges>) -> RainfallTable {
+fn show_table(_: SignedIn<Bearer>, edit tx: Tx, id: Id<Gauges>) -> RainfallTable {
   storms.rainfall_table(find_history(edit tx, id))
 }
 
 data Rarity is http.Query { return_period_years: ReturnPeriod }
 
 fn show_storm(
-  _: SignedIn<Text>,
+  _: SignedIn<Bearer>,
   edit tx: Tx,
   id: Id<Gauges>,
   window: Window,

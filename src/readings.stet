@@ -9,7 +9,7 @@ import server/http { SignedIn }
 import server/repeats
 import server/row_ids { Id }
 import server/verbs { Verbs }
-import ./access { Gauges, Technician }
+import ./access { Bearer, Gauges, Technician }
 import ./database
 import ./gauges { Gauge }
 import ./history
@@ -17,7 +17,7 @@ import ./reading_file { Reading }
 import ./summaries
 import ./units { Millimeters, Tenths }
 
-pub fn add_routes(edit router: http.Router<Text>) {
+pub fn add_routes(edit router: http.Router<Bearer>) {
   router.with(http.Options { max_body: 40 << 20, cpu: 60s, time_limit: 2m }, group => {
     group.write("POST /gauges/:id/readings", load_once)
   })
@@ -164,7 +164,7 @@ fn differs(starts_at: Moment) -> error.Error {
 data ShownReading { starts_at: Moment, depth_mm: Millimeters? }
 ShownReading is Json { writes_null = true }
 
-fn show_day(_: SignedIn<Text>, edit tx: Tx, id: Id<Gauges>, day: Date) -> List<ShownReading> {
+fn show_day(_: SignedIn<Bearer>, edit tx: Tx, id: Id<Gauges>, day: Date) -> List<ShownReading> {
   gauge = gauges.find(edit tx, id)
   stored = tx.one<Day>("select * from {access.days()} where gauge_id = {id} and day = {day}")
     else Day.empty(gauge, day)

@@ -8,10 +8,10 @@ import server/owned
 import server/row
 import server/row_ids { Id }
 import server/verbs { Verbs }
-import ./access { Designer, Reports, Reviewer, Roads }
+import ./access { Bearer, Designer, Reports, Reviewer, Roads }
 import ./findings
 
-pub fn add_routes(edit router: http.Router<Text>) {
+pub fn add_routes(edit router: http.Router<Bearer>) {
   router.read("GET /reports", list_reports)
   router.with(findings.limits, group => {
     group.query("GET /reports/:id", show_report)
@@ -55,7 +55,7 @@ fn add_report(designer: Designer, edit tx: Tx, new: NewReport) -> Created<Report
 data StatusFilter is http.Query { status: Status? = none }
 
 fn list_reports(
-  _: SignedIn<Text>,
+  _: SignedIn<Bearer>,
   filter: StatusFilter,
   paging: owned.Wanted<100>,
 ) -> Page<Report> {
@@ -66,7 +66,7 @@ fn list_reports(
 
 data FullReport is Json { report: Report, is_current: Bool, findings: json.RawJson }
 
-fn show_report(_: SignedIn<Text>, edit tx: Tx, id: Id<Reports>) -> FullReport {
+fn show_report(_: SignedIn<Bearer>, edit tx: Tx, id: Id<Reports>) -> FullReport {
   stored = error.found(tx.find<Stored>(access.reports(), id))
   FullReport {
     report: stored.report,

@@ -7,17 +7,17 @@ import server/http { Created, SignedIn }
 import server/owned
 import server/row_ids { Id }
 import server/verbs { Verbs }
-import ./access { Designer, Roads }
+import ./access { Bearer, Designer, Roads }
 import ./names { Name }
 
-pub fn add_routes(edit router: http.Router<Text>) {
+pub fn add_routes(edit router: http.Router<Bearer>) {
   router.read("GET /roads", list_roads)
   router.change("POST /roads", add_road)
 }
 
 pub data Road is Json, Row { id: Id<Roads>, name: Text }
 
-fn list_roads(_: SignedIn<Text>, paging: owned.Wanted<100>) -> Page<Road> {
+fn list_roads(_: SignedIn<Bearer>, paging: owned.Wanted<100>) -> Page<Road> {
   db.page<Road>(access.roads(), "id", paging.page())
 }
 
