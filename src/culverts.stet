@@ -53,14 +53,17 @@ fn show_culvert(_: SignedIn<Bearer>, id: Id<Culverts>) -> Culvert {
   error.found(db.find<Culvert>(access.culverts(), id))
 }
 
-// The table's constraints refuse these too, but can't tell the designer what to mend.
-fn Details.check(self, edit tx: Tx, own_id: Id<Culverts>?) {
+// The table's constraints refuse most of these too, but can't tell the designer what to mend.
+fn Details.check(self, edit tx: Tx, before: Culvert?) {
   _ = error.check_field("road_id", tx.find<Road>(access.roads(), @road_id), "names no road")
   _ = error.check_field("gauge_id", tx.find<Gauge>(access.gauges(), @gauge_id), "names no gauge")
 
-  namesake =
-    tx.one<Id<Culverts>>("select id from {on_road(@road_id)} where lower(name) = lower({@name})")
-  if namesake is not none and namesake != own_id {
+  // A culvert may always keep its name, even one that an older build let two of them have.
+  if before is some(own) and own.road_id == @road_id and own.name == @name { return }
+
+  others =
+    tx.all<Text>("select name from {on_road(@road_id)} where id is distinct from {before?.id}")
+  if names.is_among(@name, others) {
     fail error.conflict("Another culvert on that road has that name.", code: "name_taken")
   }
 }
@@ -92,7 +95,7 @@ fn change_culvert(
     design: before.design,
   })
 
-  details.check(edit tx, id)
+  details.check(edit tx, before)
 
   Details { road_id, gauge_id, name, design } = take details
   after = Culvert { id, road_id, gauge_id, name, design }

@@ -5,6 +5,7 @@ import sql { Row }
 import server/db { Page, Tx }
 import server/http { Created, SignedIn }
 import server/owned
+import server/row
 import server/row_ids { Id }
 import server/verbs { Verbs }
 import ./access { Bearer, Gauges, Technician }
@@ -36,10 +37,13 @@ fn list_gauges(_: SignedIn<Bearer>, paging: owned.Wanted<100>) -> Page<Gauge> {
 data NewGauge is Json { name: Name, interval_minutes: Interval }
 
 fn add_gauge(technician: Technician, edit tx: Tx, new: NewGauge) -> Created<Gauge> {
-  added = tx.execute_one<Gauge>("""
+  if names.is_among(new.name, tx.all<Text>("select name from {access.gauges()}")) {
+    fail error.conflict("Another gauge has that name.", code: "name_taken")
+  }
+
+  Created(row.required(tx.execute_one<Gauge>("""
     insert into {technician.gauges()} (name, interval_minutes)
     values ({new.name}, {new.interval_minutes})
-    on conflict do nothing returning *
-    """)
-  Created(added else fail error.conflict("Another gauge has that name.", code: "name_taken"))
+    returning *
+    """)))
 }

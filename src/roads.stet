@@ -5,6 +5,7 @@ import sql { Row }
 import server/db { Page, Tx }
 import server/http { Created, SignedIn }
 import server/owned
+import server/row
 import server/row_ids { Id }
 import server/verbs { Verbs }
 import ./access { Bearer, Designer, Roads }
@@ -24,8 +25,13 @@ fn list_roads(_: SignedIn<Bearer>, paging: owned.Wanted<100>) -> Page<Road> {
 data NewRoad is Json { name: Name }
 
 fn add_road(designer: Designer, edit tx: Tx, new: NewRoad) -> Created<Road> {
-  added = tx.execute_one<Road>(
-    "insert into {designer.roads()} (name) values ({new.name}) on conflict do nothing returning *"
+  if names.is_among(new.name, tx.all<Text>("select name from {access.roads()}")) {
+    fail error.conflict("Another road has that name.", code: "name_taken")
+  }
+
+  Created(
+    row.required(
+      tx.execute_one<Road>("insert into {designer.roads()} (name) values ({new.name}) returning *")
+    )
   )
-  Created(added else fail error.conflict("Another road has that name.", code: "name_taken"))
 }
