@@ -21,11 +21,13 @@ import ./reports
 import ./roads
 import ./summaries
 
-// No route can change a reading and leave the summaries behind.
+// No route can change the readings without the summaries, or the summaries without the readings.
 claim never uses access.Technician.days except [readings.save_days]
+claim never uses access.Technician.years except [readings.save_days]
 
 // Nor can one approve a report without the check in `review`.
 claim never uses access.Reviewer.reports except [reports.review]
+claim never uses access.Designer.reports except [reports.add_report]
 
 // Readings are saved in a transaction that no other write can make start over. It isn't
 // serializable, so it has to hold their gauge's lock.

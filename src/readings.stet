@@ -42,6 +42,10 @@ fn Day.put(edit self, reading: Reading, may_replace: Bool) -> Change {
   claim @tenths.size == (old @tenths).size
   claim (result is not :refused) == (@tenths[reading.slot] == reading.tenths)
 
+  // A load saves only the days that it's told have changed, and refuses nothing but a conflict.
+  claim (result is :unchanged) == ((old @tenths)[reading.slot] == reading.tenths)
+  claim if result is :refused { not may_replace and (old @tenths)[reading.slot] is not none }
+
   // No stored reading is lost unless that was asked for, and no other reading is ever touched.
   claim every slot, before in old @tenths {
     @tenths[slot] == before or (slot == reading.slot and (may_replace or before is none))
@@ -107,15 +111,19 @@ fn load(
   // A reading is replaced only at the technician's word, and one refusal stops the whole file.
   claim before Day.put(_, _, may_replace) { may_replace == options.replace }
   claim before save_days(_, _, _, _) { not Day.put returned :refused }
+  claim if succeeds { save_days returned _ }
+
+  // The stored days are read under the lock, so no other load's readings are overwritten.
+  claim before read_days(_, read_from, _) {
+    any gauges.lock(_, _, _) returned locked { locked == read_from }
+  }
 
   gauge = gauges.lock(technician, edit tx, id)
   readings = reading_file.parse(file.bytes, gauge.interval_minutes, Clock.now())
 
   var dates = readings.map(reading => reading.day)
   dates.dedup()
-  stored = tx.all<Day>(
-    "select * from {access.days()} where gauge_id = {id} and day = any({dates}::date[])"
-  )
+  stored = read_days(edit tx, gauge, dates)
 
   var days = Map.of(stored, day => (day.day, day)), changed = Set<Date>(), loaded = Loaded {}
   for reading in readings {
@@ -133,6 +141,12 @@ fn load(
 
   save_days(technician, edit tx, gauge, days.values().filter(day => changed.has(day.day)))
   loaded
+}
+
+fn read_days(edit tx: Tx, gauge: Gauge, dates: [Date]) -> List<Day> {
+  tx.all<Day>(
+    "select * from {access.days()} where gauge_id = {gauge.id} and day = any({dates}::date[])"
+  )
 }
 
 // A claim in main.stet keeps this the only way to write readings.
