@@ -50,3 +50,39 @@ test "a file that's empty, malformed or too long is refused" {
   expect refusal("1850-01-01T00:00:00Z,1\n2020-01-01T00:00:00Z,1").starts_with("413")
   expect parse([0xff], 60, Moment.epoch()) fails error.Error { status: 400, .. }
 }
+
+test "a spreadsheet's export is read, with its mark, its quotes and its other columns" {
+  file = "\u{feff}station,depth_mm,starts_at,note\r\n"
+    + "\"Mill Creek, upper\",\"0.20\",2020-06-01T00:05:00-05:00,\r\n"
+    + "\"Mill Creek, upper\",,2020-06-01T00:10:00-05:00,\"funnel\r\nblocked\"\r\n\r\n"
+  day = Date { year: 2020, month: 6, day: 1 }
+  expect parse(file, 5, day.start_of_day() + 24h)
+    == [Reading { day, slot: 61, tenths: 2 }, Reading { day, slot: 62, tenths: none }]
+}
+
+// With ?replace=true, reading it as empty would withdraw every reading.
+test "a file whose depths are under another name is refused" {
+  file = "starts_at,{each("rain_mm", "Depth_mm", "")}\n1969-06-01T00:00:00Z,1"
+  expect parse(file, 60, Moment.epoch()) fails error.Error { status: 400, .. }
+}
+
+type DaysSince1700 = Int where 0 <= it <= 119_000
+type MinuteOfDay = Int where 0 <= it < 1440
+type OffsetMinutes = Int where -720 <= it <= 840
+
+test "a reading keeps its time and its depth, in any year and time zone" (
+  days: DaysSince1700,
+  minute: MinuteOfDay,
+  offset: OffsetMinutes,
+  tenths: Tenths,
+) {
+  interval: Interval = each(1, 5, 45, 1440)
+  day = Date { year: 1700, month: 1, day: 1 }.plus_days(days) else panic("that's a date")
+  slot = minute / interval
+  local = day.start_of_day() + 1m * (slot * interval + offset)
+  sign = if offset < 0 { "-" } else { "+" }
+  zone = "{sign}{(offset.abs() / 60).zero_pad(2)}:{(offset.abs() % 60).zero_pad(2)}"
+  line = "{local},{tenths / 10}.{tenths % 10}".replace("Z", zone)
+  expect parse("starts_at,depth_mm\n{line}", interval, day.start_of_day() + 24h)
+    == [Reading { day, slot, tenths }]
+}
