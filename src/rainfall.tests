@@ -1,6 +1,6 @@
 import keys
 import tasks
-import server/scenarios { TestClient }
+import server/scenarios { TestClient, wait }
 import ./scene { dry_years, test_keys, upload, with_server }
 
 with scenarios
@@ -118,19 +118,46 @@ test "a year's summary has every file that was loaded at the same time" {
   })
 }
 
-test "whatever fails during a load, the summary agrees with the readings" {
-  set_time_limit(5m)
+// For the summary, each of the two days and the summary again, says whether it has the new storm.
+fn has_new_storm(tess: TestClient) -> List<Bool> {
+  summary = ("maxima?minutes=720", "maxima.0.depth_mm", "3.0")
+  first = ("readings/2020-06-01", "3.depth_mm", "1.0")
+  second = ("readings/2020-06-02", "0.depth_mm", "2.0")
+  [summary, first, second, summary].map(((path, field, new)) => {
+    depth = tess.get("/gauges/1/{path}").json_at(field)
+    expect depth == new or depth == "0.0"
+    depth == new
+  })
+}
+
+// Tries many faults, or only those in `replay`.
+fn load_with_faults(replay: Str = "") {
   with_server(() => {
     tess = set_up(2020, 2020)
     lines = "2020-06-01T18:00:00Z,1\n2020-06-02T00:00:00Z,2"
-    reply = simulate(() => upload(tess, 1, lines, replaces: true))
+    reply = simulate(replay: replay, () => upload(tess, 1, lines, replaces: true))
 
-    first = tess.get("/gauges/1/readings/2020-06-01").json_at("3.depth_mm")
-    second = tess.get("/gauges/1/readings/2020-06-02").json_at("0.depth_mm")
-    state = "{first} {second} {ranked(tess, 720)[0]}"
-    is_saved = state == "1.0 2.0 2020 3.0"
-    expect is_saved or (state == "0.0 0.0 2020 0.0" and reply.end is not :status(200))
+    // A load whose client was cut off goes on, and may be saved between two of these reads.
+    at_once = has_new_storm(tess)
+    expect at_once.is_sorted() and (at_once[0] or reply.end is not :status(200))
+
+    wait(2m)
+    later = has_new_storm(tess)
+    expect later.all(is_new => is_new) or not (at_once + later).has(true)
+
+    // Nothing has left the gauge locked.
+    expect upload(tess, 1, lines, replaces: true).status() == 200
+    expect ranked(tess, 720) == ["2020 3.0"]
   })
+}
+
+test "whatever fails during a load, the summary agrees with the readings" {
+  set_time_limit(5m)
+  load_with_faults()
+}
+
+test "a load that outlasts its connection is saved whole" {
+  load_with_faults("random_fault(step, 1), random_fault(step, 5), order(4254377472), dice(258288)")
 }
 
 // ## Storms beside gaps
