@@ -1,7 +1,16 @@
 # Notes
 
 ## Open questions
-None.
+1. Should a culvert pass when its storm leaves out usable years? Today it can. If the wet years have
+   a gap every 11 hours, a culvert can be at 192% of its capacity with a 10-hour storm, and adequate
+   with no flow with an 11-hour one. Its assessment doesn't name the years that it lacks. It could
+   name them, or be listed as unassessed.
+2. Should roads that tie be sorted as people sort them? Today "Route 10" comes before "Route 9", and
+   both before "avenue". A change would make pending reports with such ties out of date.
+3. Should a culvert whose time of concentration is over a day be assessed by the one-day storm? Today
+   it's unassessed, even at 1450 minutes on an hourly gauge, which rounds down to a day.
+4. Should a first or last year that's loaded with only empty depths be listed as excluded? Today it's
+   outside the record, and isn't listed. No estimate would change.
 
 ## Rules that must always hold
 1. A year's heaviest burst is the exact sum of its readings, in tenths of a millimeter. It never
@@ -17,6 +26,7 @@ None.
    approved never changes.
 7. A year's maximum never falls as the duration grows. Nor does a storm's depth, for the same return
    period and the same years.
+8. No write is let in on a token that has been revoked or replaced, even if its request began before.
 
 ## Other rules
 - Days and years are in UTC, and a reading starts a whole number of intervals after midnight UTC.
@@ -25,6 +35,9 @@ None.
 - A year is excluded if more than 10% of its readings are missing, in any season.
 - A reading is 0 to 2000 mm, from 1700 or later, and for an interval that has ended.
 - A file may name each time once, have 40 MiB, and span 1,100,000 of its gauge's intervals.
+- A gauge's loads take turns. A server has about seven under way or waiting for their gauge, and any
+  more wait too. A load has two minutes once its file has arrived.
+- A load that has been let in runs to its end, even if its client leaves or its token is revoked.
 - With `?replace=true`, an empty depth withdraws a stored reading. The old value isn't kept.
 - A window is a whole number of readings, and lasts a day at most.
 - A burst belongs to the year that it starts in, and may run into the next.
@@ -40,8 +53,9 @@ None.
 - Culverts are ranked by their excess flow in m³/s, across all of a list's roads, and equal excesses
   share a rank. Roads are in the order of their worst culverts, and then of their names, by code
   point, so "Z" comes before "a" and "Route 10" before "Route 9".
-- The names of gauges, of roads, and of a road's culverts are unique, whatever their case. Gauges and
-  roads can't be changed or removed.
+- The names of gauges, of roads, and of a road's culverts are unique, whatever their case and however
+  their accents are encoded. Namesakes that are already stored stay. Gauges and roads can't be
+  changed or removed.
 - A reviewer approves a report: a saved copy of the list, for one road or for all, with the rainfall
   tables of its culverts' gauges.
 - A report is reviewed once. It's out of date when anything that it shows would now be different,

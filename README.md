@@ -38,6 +38,8 @@ api "$rex" /reports/1/review --json '{"decision": "approve"}'
 ```
 
 ### Upgrading
+Don't send loads to old and new builds at the same time, since they may lock a gauge differently.
+
 If a database was loaded by a build whose maxima have no `covered_minutes`, the server works its years
 out again from the stored readings before it listens. That takes a second or two for each year of
 1-minute readings, and under a tenth of that for 5-minute ones. If it's stopped, the next start carries
@@ -71,6 +73,10 @@ A file has the columns `starts_at`, an RFC 3339 time at which the reading's inte
 `depth_mm`, with one decimal place at most. A dry interval needs a 0, because one that's absent or has
 an empty depth is a gap. An error is JSON with an `error`, and often a `code` or a `field`.
 `GET /healthz` needs no token.
+
+A write that's repeated under the same `Idempotency-Key` header within a day gets its first reply, except
+that a token is always new. A report can list about 100,000 undersized culverts before it runs out of
+memory, so for more, save one for each road.
 
 ## The method
 1. For each duration, take each usable year's heaviest run of readings that has no gap, starts in
@@ -134,18 +140,21 @@ request into a calculation, and the result into its reply.
 
 **5. Loads**
 - Proved: Putting a reading into a day touches no other, and replaces a stored one only if the request
-  asked for that. If one is refused, no day is saved. A load that succeeds has summarized again, after
-  saving its days, each year with a window that can reach one of them. No other code may ask for the
-  technician's right to write readings.
+  asked for that. It's refused just if it would replace one otherwise, and then no day is saved. A load
+  reads and saves days only after asking for their gauge's lock. One that succeeds has summarized again,
+  after saving its days, each year with a window that can reach one of them. No other code may ask for
+  the technician's right to write readings or summaries.
 - Only tested: That a load starts from the stored days and saves each one that it changed, and that
-  days and summaries are saved together, through races, crashes and lost replies.
+  days and summaries are saved together, through races, crashes and lost replies. Also that a long load
+  isn't refused because another gauge is being loaded, and doesn't hold up reads.
 
 **6. Reports**
-- Proved: The review route approves only after the check that the report is current has passed. No
-  other code may ask for the reviewer's right to write reports.
+- Proved: The review route approves only after a check that a report is current has passed. No other
+  code may ask for the reviewer's right to write reports, and only the route that adds one for the
+  designer's.
 - Checked as it runs: The database refuses to change or delete a report's findings, or to record a
   second review, the author's or a non-reviewer's.
-- Only tested: The check that a report is current, and each route's role.
+- Only tested: That check itself, that it's of the report being approved, and each route's role.
 
 **7. Longer durations**
 - Proved: Whatever a year's readings are, its summary never has a lighter burst for a longer duration.
@@ -153,6 +162,10 @@ request into a calculation, and the result into its reply.
   durations.
 - Checked as it runs: A summary that's read back is still in that order. The proof about storms relies
   on that check.
+
+**8. Tokens**
+- Checked as it runs: Each write looks its token up again once its body has arrived.
+- Only tested: That every route that writes does so.
 
 Two tests compare the whole server with independent models. src/loads.tests draws sequences of loads,
 corrections and withdrawals, around New Year and the limit on missing readings, and after each compares
