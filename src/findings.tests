@@ -1,6 +1,7 @@
 import keys
-import server/scenarios { Reply }
-import ./scene { add_culvert, test_keys, with_server }
+import server/scenarios { Reply, TestClient }
+import ./flow { Design }
+import ./scene { Office, add_culvert, test_keys, with_server }
 
 with scenarios
 with Keys, keys.KeyChecks = test_keys()
@@ -100,5 +101,126 @@ test "ranks run across gauges, and roads that tie are in the order of their name
     for id in [1, 2] {
       expect reply.json_at("gauges.{id - 1}.rainfall") == dana.get("/gauges/{id}/table").body
     }
+  })
+}
+
+// ## Storms that leave out usable years
+
+// Adds road 1 and the hourly gauge 1. Its wet years are 2020 and 2021, and they lack one reading in
+// every `gap_every`.
+fn set_up_gaps(gap_every: Int) -> Office {
+  var lines = scene.dry_years(2018, 2019, 60)
+  for at, line in scene.dry_years(2020, 2021, 60).lines() {
+    if at % gap_every != 0 { lines.add("{line}\n") }
+  }
+
+  for (year, depth_mm) in [(2018, 10), (2019, 10), (2020, 90), (2021, 90)] {
+    noon = "{year}-06-01T12:00:00.000Z"
+    lines = lines.replace("{noon},0", "{noon},{depth_mm}")
+  }
+
+  office = scene.add_staff()
+  expect scene.add_gauge(office.technician, "Mill Creek", 60).status() == 201
+  expect scene.upload(office.technician, 1, lines).status() == 200
+  expect office.designer.post("/roads", `{"name":"Route 9"}`).status() == 201
+  office
+}
+
+const pipe = Design {
+  capacity_m3s: 0.5,
+  drainage_area_ha: 100,
+  runoff_fraction: 0.5,
+  concentration_minutes: 660,
+  return_period_years: 2,
+}
+
+const too_many_gaps: Str = `{"unassessed":"gaps_too_frequent"}`
+
+// Adds a culvert on road 1 and gauge 1, and returns its assessment.
+fn assess_new(dana: TestClient, name: Str, design: Design) -> Reply {
+  body = json.object().put("road_id", 1).put("gauge_id", 1).put("name", name).put("design", design)
+  dana.get("/culverts/{dana.post("/culverts", body.finish()).int_at("id")}/assessment")
+}
+
+test "a culvert doesn't pass on a storm that leaves out its gauge's wet years" {
+  with_server(() => {
+    dana = set_up_gaps(11).designer
+    expect dana.get("/gauges/1/years").int_at("usable.size") == 4
+    expect dana.get("/gauges/1/storm?minutes=660&return_period_years=2").json_at("depth_mm")
+      == "10.0"
+    expect dana.get("/gauges/1/maxima?minutes=660").json_at("years_without_window") == "[2020,2021]"
+    expect assess_new(dana, "km 4", pipe).body == too_many_gaps
+
+    list = dana.get("/undersized?road_id=1")
+    expect list.text_at("roads.0.unassessed.0.culvert.name") == "km 4"
+    expect list.text_at("roads.0.unassessed.0.reason") == "gaps_too_frequent"
+    expect listed(list) == [] and list.int_at("roads.0.adequate_count") == 0
+
+    expect dana.post("/reports", `{"road_id":1}`).status() == 201
+    expect dana.get("/reports/1").json_at("findings") == list.body
+  })
+}
+
+test "frequent gaps don't matter to a storm that fits between them" {
+  with_server(() => {
+    dana = set_up_gaps(11).designer
+    quicker = Design { ..pipe, concentration_minutes: 659 }
+    reply = assess_new(dana, "small", quicker)
+    expect reply.int_at("undersized.storm.minutes") == 600
+    expect reply.json_at("undersized.storm.depth_mm") == "50.0"
+    expect reply.json_at("undersized.flow_m3s") == "0.695"
+    expect reply.json_at("undersized.excess_m3s") == "0.195"
+
+    large = assess_new(dana, "large", Design { ..quicker, capacity_m3s: 1 })
+    expect large.json_at("adequate.flow_m3s") == "0.695"
+  })
+}
+
+test "a culvert that overflows on the years that count is undersized, and a full one unassessed" {
+  with_server(() => {
+    dana = set_up_gaps(11).designer
+    small = assess_new(dana, "small", Design { ..pipe, capacity_m3s: 0.126 })
+    expect small.json_at("undersized.flow_m3s") == "0.127"
+
+    full = assess_new(dana, "full", Design { ..pipe, capacity_m3s: 0.125, drainage_area_ha: 99 })
+    expect full.body == too_many_gaps
+    expect listed(dana.get("/undersized")) == ["Route 9: #1 small 0.001"]
+  })
+}
+
+test "frequent gaps are the reason only if there's no other" {
+  with_server(() => {
+    dana = set_up_gaps(11).designer
+    rare = assess_new(dana, "rare", Design { ..pipe, return_period_years: 3 })
+    slow = assess_new(dana, "slow", Design { ..pipe, concentration_minutes: 1450 })
+    expect rare.text_at("unassessed") == "record_too_short"
+    expect slow.text_at("unassessed") == "longer_than_a_day"
+  })
+}
+
+test "a culvert is assessed once every usable year has a whole window" {
+  with_server(() => {
+    office = set_up_gaps(11)
+    (tess, dana) = (office.technician, office.designer)
+    expect scene.upload(tess, 1, "2020-01-01T00:00:00Z,0").int_at("added") == 1
+    expect dana.get("/gauges/1/maxima?minutes=660").json_at("years_without_window") == "[2021]"
+    expect assess_new(dana, "km 4", pipe).body == too_many_gaps
+
+    expect scene.upload(tess, 1, "2021-06-01T00:00:00Z,0").int_at("added") == 1
+    reply = dana.get("/culverts/1/assessment")
+    expect reply.json_at("undersized.storm.depth_mm") == "50.0"
+    expect reply.json_at("undersized.flow_m3s") == "0.632"
+    expect reply.json_at("undersized.excess_m3s") == "0.132"
+
+    large = assess_new(dana, "large", Design { ..pipe, capacity_m3s: 1 })
+    expect large.json_at("adequate.flow_m3s") == "0.632"
+  })
+}
+
+test "excluded years don't stop a culvert from passing" {
+  with_server(() => {
+    dana = set_up_gaps(9).designer
+    expect dana.get("/gauges/1/table").json_at("excluded_years") == "[2020,2021]"
+    expect assess_new(dana, "km 4", pipe).json_at("adequate.flow_m3s") == "0.127"
   })
 }

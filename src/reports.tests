@@ -1,7 +1,10 @@
 import keys
 import tasks
+import server/db { Schema }
 import server/scenarios { Reply, TestClient, kill, start }
 import server/test_db
+import ./database
+import ./main as service
 import ./scene { Office, test_keys, upload, with_server }
 
 with scenarios
@@ -115,5 +118,26 @@ test "the database itself refuses to change findings, or to take anyone else's a
     expect is_accepted(approval_by(4))
     expect not is_accepted("update report set status = 'rejected'")
     expect not is_accepted("delete from report")
+  })
+}
+
+const outdated_rows: Sql = embed "reports_outdated.sql"
+
+test "an older build's report is out of date just if it passed a culvert on too few years" {
+  test_db.run(service.main, database.Migrations.steps[..12], inserts: [outdated_rows], () => {
+    rex = scene.add_account("rex", :reviewer)
+    expect rex.get("/culverts/1/assessment").body == `{"unassessed":"gaps_too_frequent"}`
+    list = rex.get("/undersized?road_id=1")
+    expect list.text_at("roads.0.unassessed.0.reason") == "gaps_too_frequent"
+    expect list.int_at("roads.0.adequate_count") == 0
+
+    passed = rex.get("/reports/1")
+    expect passed.int_at("findings.roads.0.adequate_count") == 1
+    expect passed.json_at("findings.gauges") == list.json_at("gauges")
+    expect passed.json_at("is_current") == "false"
+    expect decide(rex, :approve).text_at("code") == "out_of_date"
+
+    expect rex.get("/reports/2").json_at("is_current") == "true"
+    expect rex.post("/reports/2/review", `{"decision":"approve"}`).text_at("status") == "approved"
   })
 }

@@ -68,11 +68,18 @@ pub fn add_culvert(designer: TestClient, road_id: Int, name: Str, capacity_m3s: 
 
 pub data Office { technician: TestClient, designer: TestClient, reviewer: TestClient }
 
-// Adds accounts 2 to 4, roads 1 and 2, and the daily gauge 1, whose 2-year storm is 100 mm.
-pub fn set_up_office() -> Office {
+// Adds accounts 2 to 4.
+pub fn add_staff() -> Office {
   technician = add_account("tess", :technician)
   designer = add_account("dana", :designer)
   reviewer = add_account("rex", :reviewer)
+  Office { technician, designer, reviewer }
+}
+
+// Adds the staff, roads 1 and 2, and the daily gauge 1, whose 2-year storm is 100 mm.
+pub fn set_up_office() -> Office {
+  office = add_staff()
+  (technician, designer) = (office.technician, office.designer)
 
   expect add_gauge(technician, "Mill Creek", 1440).status() == 201
   expect upload(technician, 1, dry_years(2020, 2021, 1440)).status() == 200
@@ -81,5 +88,5 @@ pub fn set_up_office() -> Office {
 
   expect designer.post("/roads", `{"name":"Route 9"}`).status() == 201
   expect designer.post("/roads", `{"name":"Valley Road"}`).status() == 201
-  Office { technician, designer, reviewer }
+  office
 }
