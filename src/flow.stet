@@ -56,10 +56,32 @@ pub type Obstacle = gauge_too_coarse | longer_than_a_day | record_too_short
 pub type Assessment = adequate(Demand) | undersized(Demand) | unassessed(Obstacle)
 pub Assessment is Json
 
+// The storm that a culvert has to carry, if its gauge can give one.
+spec fn storm_for(design: Design, record: History) -> Storm? {
+  if not (record.interval <= design.concentration_minutes <= 24 * 60) { return none }
+
+  width = design.concentration_minutes / record.interval
+  storms.design_storm(record, width * record.interval, design.return_period_years)
+}
+
+spec fn rests_on_every_usable_year(storm: Storm, record: History) -> Bool {
+  every usable in record.usable_years() {
+    record.maxima(storm.minutes / record.interval).any(maximum => maximum.year == usable.year)
+  }
+}
+
 pub fn assess(design: Design, record: History) -> Assessment {
   // Rounding never passes a culvert that overflows, or fails one that doesn't.
   claim if result is :adequate(demand) { not overflows(design, demand.storm) }
   claim if result is :undersized(demand) { overflows(design, demand.storm) }
+
+  // A culvert never passes on a part of the record, since the rest may have been wetter.
+  claim if result is :adequate(demand) { rests_on_every_usable_year(demand.storm, record) }
+
+  // One that overflows is undersized, whichever years its storm rests on.
+  claim if storm_for(design, record) is some(storm) and overflows(design, storm) {
+    result is :undersized(_)
+  }
 
   claim if result is :adequate(demand) | :undersized(demand) {
     design.concentration_minutes - record.interval < demand.storm.minutes

@@ -63,13 +63,16 @@ def slots_of(year):
 
 
 def make_record():
-    """Returns 5-minute readings, with gaps in and around storms, all through 2017, and for weeks of 2013."""
+    """Returns 5-minute readings, with gaps in and around storms, all through 2017, for weeks of 2013,
+    and on each day of 2014."""
     readings = [0] * MAX_SPAN
     for _ in range(1500):
         start, peak = rng.randrange(MAX_SPAN - 100), rng.randrange(2, 120)
         for at in range(start, start + rng.randrange(1, 100)):
             readings[at] = None if rng.random() < 0.02 else rng.randrange(peak)
     for at in slots_of(2013)[20_000:32_000]:
+        readings[at] = None
+    for at in slots_of(2014)[287::288]:
         readings[at] = None
     for at in slots_of(2017):
         if rng.random() < 0.02:
@@ -115,18 +118,25 @@ def model_maxima(minutes):
     return {year: run.tenths for year, run in model_runs(minutes).items()}
 
 
-def model_excess(design):
-    """Returns the flow less the capacity in m³/s, or None if it can't be assessed."""
+def model_assessment(design):
+    """Returns the verdict, with the flow less the capacity in m³/s, or the reason that there's none."""
     minutes, period = design["concentration_minutes"] // 5 * 5, design["return_period_years"]
-    if minutes == 0 or design["concentration_minutes"] > 1440:
-        return None
+    if minutes == 0:
+        return "unassessed", "gauge_too_coarse"
+    if design["concentration_minutes"] > 1440:
+        return "unassessed", "longer_than_a_day"
     ranked = sorted(model_maxima(minutes).values(), reverse=True)
     if period > len(ranked):
-        return None
+        return "unassessed", "record_too_short"
     rank, part = divmod(Fraction(len(ranked) + 1, period), 1)
     depth = Fraction(math.ceil(ranked[rank - 1] * (1 - part) + ranked[rank] * part), 10)
     flow = design["runoff_fraction"] * (depth * 60 / minutes) * design["drainage_area_ha"] / 360
-    return Fraction(math.ceil(flow * 1000), 1000) - design["capacity_m3s"]
+    excess = Fraction(math.ceil(flow * 1000), 1000) - design["capacity_m3s"]
+    if excess > 0:
+        return "undersized", excess
+    if set(model_maxima(minutes)) != set(filter(is_usable, YEARS)):
+        return "unassessed", "gaps_too_frequent"
+    return "adequate", excess
 
 
 def check_rainfall(technician):
@@ -210,7 +220,7 @@ def check_report(designer, reviewer):
                 "capacity_m3s": rng.randint(1, 20_000) / 1000,
                 "drainage_area_ha": rng.randint(1, 20_000) / 100,
                 "runoff_fraction": rng.randint(0, 1000) / 1000,
-                "concentration_minutes": rng.choice([3, 5, 9, 37, 60, 64, 1440, 1441]),
+                "concentration_minutes": rng.choice([3, 5, 9, 37, 60, 64, 1439, 1440, 1441]),
                 "return_period_years": rng.randint(2, 10),
             },
         }
@@ -218,6 +228,11 @@ def check_report(designer, reviewer):
     ]
     with ThreadPoolExecutor(4) as pool:
         culverts = list(pool.map(lambda new: call(designer, "/culverts", new, 201), inventory))
+
+    # A whole day's storm leaves out 2014. Some culverts overflow in it, and some don't.
+    whole_day = [model_assessment(c["design"]) for c in culverts if c["design"]["concentration_minutes"] == 1440]
+    assert ("unassessed", "gaps_too_frequent") in whole_day
+    assert any(verdict == "undersized" for verdict, _ in whole_day)
 
     call(designer, "/reports", {}, 201)
     call(reviewer, "/reports/1/review", {"decision": "approve"})
@@ -227,10 +242,12 @@ def check_report(designer, reviewer):
 
     for listed in report["findings"]["roads"]:
         road_id = listed["road"]["id"]
-        model = {c["id"]: model_excess(c["design"]) for c in culverts if c["road_id"] == road_id}
-        unassessed = sorted(key for key, excess in model.items() if excess is None)
-        undersized = sorted((-excess, key) for key, excess in model.items() if excess and excess > 0)
-        assert [row["culvert"]["id"] for row in listed["unassessed"]] == unassessed
+        model = {c["id"]: model_assessment(c["design"]) for c in culverts if c["road_id"] == road_id}
+        unassessed = sorted((key, why) for key, (verdict, why) in model.items() if verdict == "unassessed")
+        undersized = sorted(
+            (-excess, key) for key, (verdict, excess) in model.items() if verdict == "undersized"
+        )
+        assert [(row["culvert"]["id"], row["reason"]) for row in listed["unassessed"]] == unassessed
         assert [
             (-row["demand"]["excess_m3s"], row["culvert"]["id"]) for row in listed["undersized"]
         ] == undersized
