@@ -51,7 +51,7 @@ fn peak_flow(design: Design, storm: Storm) -> Flow {
 // The excess is negative if there's capacity to spare.
 pub data Demand { storm: Storm, flow_m3s: Flow, excess_m3s: Flow, percent_of_capacity: Int }
 
-pub type Obstacle = gauge_too_coarse | longer_than_a_day | record_too_short
+pub type Obstacle = gauge_too_coarse | longer_than_a_day | record_too_short | gaps_too_frequent
 
 pub type Assessment = adequate(Demand) | undersized(Demand) | unassessed(Obstacle)
 pub Assessment is Json
@@ -65,9 +65,7 @@ spec fn storm_for(design: Design, record: History) -> Storm? {
 }
 
 spec fn rests_on_every_usable_year(storm: Storm, record: History) -> Bool {
-  every usable in record.usable_years() {
-    record.maxima(storm.minutes / record.interval).any(maximum => maximum.year == usable.year)
-  }
+  record.counts_every_usable_year(storm.minutes / record.interval)
 }
 
 pub fn assess(design: Design, record: History) -> Assessment {
@@ -93,7 +91,12 @@ pub fn assess(design: Design, record: History) -> Assessment {
       and demand.excess_m3s.units == demand.flow_m3s.units - design.capacity_m3s.units
   }
 
-  claim (result is not :unassessed(_))
+  // Gaps only stop a culvert from passing if they leave out a usable year.
+  claim if result is :unassessed(:gaps_too_frequent) {
+    storm_for(design, record) is some(storm) and not rests_on_every_usable_year(storm, record)
+  }
+
+  claim (result is :adequate(_) | :undersized(_) | :unassessed(:gaps_too_frequent))
     == (record.interval <= design.concentration_minutes <= 24 * 60
       and design.return_period_years
         <= record.maxima(design.concentration_minutes / record.interval).size)
@@ -102,9 +105,9 @@ pub fn assess(design: Design, record: History) -> Assessment {
   // the time is rounded down to whole readings, and never up.
   if design.concentration_minutes < record.interval { return :unassessed(:gauge_too_coarse) }
   if design.concentration_minutes > minutes_per_day { return :unassessed(:longer_than_a_day) }
-  minutes = design.concentration_minutes / record.interval * record.interval
+  width = design.concentration_minutes / record.interval
 
-  storm = storms.design_storm(record, minutes, design.return_period_years)
+  storm = storms.design_storm(record, width * record.interval, design.return_period_years)
     else return :unassessed(:record_too_short)
   flow_m3s = peak_flow(design, storm)
   demand = Demand {
@@ -114,5 +117,7 @@ pub fn assess(design: Design, record: History) -> Assessment {
     percent_of_capacity: (flow_m3s.units * 100).ceil_div(design.capacity_m3s.units),
   }
 
-  if flow_m3s > design.capacity_m3s { :undersized(demand) } else { :adequate(demand) }
+  if flow_m3s > design.capacity_m3s { return :undersized(demand) }
+  if not record.years_without_window(width).is_empty() { return :unassessed(:gaps_too_frequent) }
+  :adequate(demand)
 }

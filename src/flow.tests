@@ -44,6 +44,23 @@ test "a culvert that can't be assessed says why" {
   expect verdict(Design { ..pipe, return_period_years: 3 }) == "record_too_short"
 }
 
+test "a year with no whole window stops a culvert from passing just if it's usable" {
+  whole = two_years(60, [360, 400]).years
+  year = each(1700, 2020, 2023, 9999)
+  fewest_usable = (9 * history.readings_per_year(year, 60)).ceil_div(10)
+  readings = each(fewest_usable - 1, fewest_usable)
+  broken = YearSummary { year, readings, bursts: whole[0].bursts[..1] }
+  record = History(60, (whole + [broken]).sorted_by(summary => summary.year))
+
+  expect assess(pipe, record) is :adequate(_)
+  slower = assess(Design { ..pipe, concentration_minutes: 120 }, record)
+  if readings == fewest_usable {
+    expect slower is :unassessed(:gaps_too_frequent)
+  } else {
+    expect slower is :adequate(_)
+  }
+}
+
 test "the largest storm on the largest area doesn't overflow the arithmetic" {
   record = two_years(1, List.filled_by(1440, i => TotalTenths(20_000 * (i + 1))))
   design = Design {

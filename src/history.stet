@@ -110,11 +110,18 @@ pub fn History.excluded_years(self) -> List<Coverage> {
   @years.filter_map(summary => if @is_usable(summary) { none } else { @coverage(summary) })
 }
 
+pub spec fn History.counts_every_usable_year(self, width: Width) -> Bool {
+  every summary in @years {
+    if @is_usable(summary) { @maxima(width).any(maximum => maximum.year == summary.year) }
+  }
+}
+
 // Returns the usable years whose gaps are so frequent that every window of this width has one.
 pub fn History.years_without_window(self, width: Width) -> List<Year> {
   claim result == @years
     .filter(summary => @is_usable(summary) and summary.bursts.size < width)
     .map(summary => summary.year)
+  claim result.is_empty() == @counts_every_usable_year(width)
 
   @years.filter_map(summary => {
     if @is_usable(summary) and summary.burst(width) is none { summary.year } else { none }
