@@ -1,25 +1,19 @@
 # Notes
 
 ## Open questions
-1. Should a culvert pass when its storm leaves out usable years? Today it can. If the wet years have
-   a gap every 11 hours, a culvert can be at 192% of its capacity with a 10-hour storm, and adequate
-   with no flow with an 11-hour one. Its assessment doesn't name the years that it lacks. It could
-   name them, or be listed as unassessed.
-2. Should roads that tie be sorted as people sort them? Today "Route 10" comes before "Route 9", and
-   both before "avenue". A change would make pending reports with such ties out of date.
-3. Should a culvert whose time of concentration is over a day be assessed by the one-day storm? Today
-   it's unassessed, even at 1450 minutes on an hourly gauge, which rounds down to a day.
-4. Should a first or last year that's loaded with only empty depths be listed as excluded? Today it's
-   outside the record, and isn't listed. No estimate would change.
+None.
 
 ## Rules that must always hold
 1. A year's heaviest burst is the exact sum of its readings, in tenths of a millimeter. It never
    bridges a gap, and no run without a gap that starts in that year and lasts at most the duration
    holds more.
-2. A year that's missing too many readings never feeds an estimate, and is listed as excluded.
+2. A year that's missing too many readings is listed as excluded, and never gives an estimate a
+   maximum or lengthens its record. Its readings only count in a run that starts on a usable year's
+   December 31 and goes on into its January 1.
 3. Nobody gets an estimate of a storm that's rarer than the gauge's record can support.
-4. An undersized culvert is never left off the list, and the worst comes first. A culvert that can't
-   be assessed is listed as such, and never passes as adequate.
+4. A culvert whose storm overflows it is always listed as undersized, whichever years that storm
+   rests on, and the worst comes first. A culvert is adequate only if its storm rests on every usable
+   year of its gauge, and its flow doesn't exceed its capacity. Any other is listed as unassessed.
 5. A file of readings is saved whole or not at all, and never changes a stored reading unless the
    technician asks for that. Estimates always follow the readings as they're stored now.
 6. Only a reviewer approves a report, never its author, and only while it matches the data. What was
@@ -31,7 +25,8 @@
 ## Other rules
 - Days and years are in UTC, and a reading starts a whole number of intervals after midnight UTC.
 - A gauge's record runs from the first year with a reading to the last. The current year's future
-  readings count as missing.
+  readings count as missing. An empty depth is the same as no reading, so a first or last year with
+  only empty depths is outside the record.
 - A year is excluded if more than 10% of its readings are missing, in any season.
 - A reading is 0 to 2000 mm, from 1700 or later, and for an interval that has ended.
 - A file may name each time once, have 40 MiB, and span 1,100,000 of its gauge's intervals.
@@ -48,8 +43,8 @@
 - Years with equal maxima get consecutive ranks, with the earlier first.
 - A time of concentration is rounded down to whole readings. A culvert is unassessed if that time is
   under one reading (`gauge_too_coarse`) or over a day (`longer_than_a_day`), or if its storm is
-  refused (`record_too_short`).
-- A culvert whose flow equals its capacity is adequate.
+  refused (`record_too_short`). The limit of a day applies before rounding.
+- A flow that equals a culvert's capacity doesn't overflow it.
 - Culverts are ranked by their excess flow in m³/s, across all of a list's roads, and equal excesses
   share a rank. Roads are in the order of their worst culverts, and then of their names, by code
   point, so "Z" comes before "a" and "Route 10" before "Route 9".

@@ -46,6 +46,10 @@ out again from the stored readings before it listens. That takes a second or two
 on. From then on such a build won't start on that database, and one that's still running can't load
 readings.
 
+A report from a build without `gaps_too_frequent` keeps its findings. If it counts a culvert as adequate
+that now has that reason, it isn't current, and can't be approved. One that was already approved stays
+approved, so look again at those whose `is_current` is false.
+
 ## Routes
 Anyone with a token may read everything. Each write takes exactly one role.
 
@@ -86,8 +90,19 @@ memory, so for more, save one for each road.
 3. A culvert's storm lasts for its time of concentration, and has its own return period. The flow in
    m³/s is runoff fraction × mm/h × hectares / 360 (the rational method), rounded up to 0.001. The
    depth is spread over the full duration, even if it came from shorter runs.
+4. A culvert is undersized if that flow exceeds its capacity, whichever years its storm rests on.
+   Otherwise it's adequate, so long as its storm rests on every usable year of its gauge.
 
-It has three limits:
+A culvert that would be adequate is unassessed, with the reason `gaps_too_frequent`, if a usable year
+has no whole window of its storm's duration. Its storm leaves that year out, so it may be too light.
+Excluded years don't stop a culvert from passing.
+
+The gauge's maxima for that duration name the years to look at, in `years_without_window`. The duration
+is the time of concentration rounded down to whole readings, so for 690 minutes at an hourly gauge, ask
+for `GET /gauges/:id/maxima?minutes=660`. The culvert is assessed once each of those years has a whole
+window.
+
+The method has three limits:
 - Rain that fell in a gap is unknown, so a maximum can still be too low.
 - Durations that rest on different years can still be out of order, with less rain in the longer one.
   `years_without_window` lists the years that each lacks.
@@ -129,14 +144,16 @@ request into a calculation, and the result into its reply.
 
 **4. The list**
 - Proved: Each culvert that's read is assessed once, on the record that's read for its own gauge. If
-  it can be assessed, it's undersized just if its storm's unrounded flow exceeds its capacity. Each
-  road that's read gets one list, which has all of its undersized and unassessed culverts, and counts
-  only the rest as adequate. The greatest excess comes first, and a rank is one more than the number
-  of culverts with a greater one. Roads are in the order of their worst culverts, and then of their
-  names.
+  that record can't give its storm, it's unassessed. Otherwise it's undersized just if the storm's
+  unrounded flow exceeds its capacity, whichever years the storm rests on. If it doesn't, the culvert
+  is adequate if every usable year gave that storm a maximum, and `gaps_too_frequent` if not.
+- Proved: Each road that's read gets one list, which has all of its undersized and unassessed culverts,
+  and counts only the rest as adequate. The greatest excess comes first, and a rank is one more than
+  the number of culverts with a greater one. Roads are in the order of their worst culverts, and then
+  of their names.
 - Checked as it runs: Each culvert's road is among those that were read.
-- Only tested: The reason that's given for an unassessed culvert, `percent_of_capacity`, and that the
-  list comes with a table for each of its gauges.
+- Only tested: Which of the other three reasons a culvert with no storm gets, `percent_of_capacity`,
+  and that the list comes with a table for each of its gauges.
 
 **5. Loads**
 - Proved: Putting a reading into a day touches no other, and replaces a stored one only if the request
