@@ -79,8 +79,8 @@ an empty depth is a gap. An error is JSON with an `error`, and often a `code` or
 `GET /healthz` needs no token.
 
 A write that's repeated under the same `Idempotency-Key` header within a day gets its first reply, except
-that a token is always new. A report can list about 100,000 undersized culverts before it runs out of
-memory, so for more, save one for each road.
+that a token is always new. A report can list about 100,000 undersized or unassessed culverts before it
+runs out of memory, so for more, save one for each road.
 
 ## The method
 1. For each duration, take each usable year's heaviest run of readings that has no gap, starts in
