@@ -10,10 +10,13 @@ None.
 2. A year that's missing too many readings is listed as excluded, and never gives an estimate a
    maximum or lengthens its record. Its readings only count in a run that starts on a usable year's
    December 31 and goes on into its January 1.
-3. Nobody gets an estimate of a storm that's rarer than the gauge's record can support.
+3. Nobody gets an estimate of a storm that's rarer than the gauge's record can support, and no rating
+   or assessment shows one.
 4. A culvert whose storm overflows it is always listed as undersized, whichever years that storm
-   rests on, and the worst comes first. A culvert is adequate only if its storm rests on every usable
-   year of its gauge, and its flow doesn't exceed its capacity. Any other is listed as unassessed.
+   rests on. So is one whose storm is too rare for the record, if the rarest that the record supports
+   overflows it. The greatest known excess comes first. A culvert is adequate only if its own storm
+   rests on every usable year of its gauge, and its flow doesn't exceed its capacity. Any other is
+   listed as unassessed.
 5. A file of readings is saved whole or not at all, and never changes a stored reading unless the
    technician asks for that. Estimates always follow the readings as they're stored now.
 6. Only a reviewer approves a report, never its author, and only while it matches the data. What was
@@ -21,6 +24,8 @@ None.
 7. A year's maximum never falls as the duration grows. Nor does a storm's depth, for the same return
    period and the same years.
 8. No write is let in on a token that has been revoked or replaced, even if its request began before.
+9. A rating and an assessment never disagree. A culvert is adequate just if its `carries` storm is at
+   least as rare as its design's, and undersized just if its `fails_at` storm is no rarer than that.
 
 ## Other rules
 - Days and years are in UTC, and a reading starts a whole number of intervals after midnight UTC.
@@ -43,7 +48,14 @@ None.
 - Years with equal maxima get consecutive ranks, with the earlier first.
 - A time of concentration is rounded down to whole readings. A culvert is unassessed if that time is
   under one reading (`gauge_too_coarse`) or over a day (`longer_than_a_day`), or if its storm is
-  refused (`record_too_short`). The limit of a day applies before rounding.
+  refused and it isn't known to fail (`record_too_short`). The limit of a day applies before rounding.
+- A culvert that's known to fail in a commoner storm than its own shows the demand of the record's
+  rarest storm, with `"at_least": true`, and is ranked by that excess. No other demand has that field.
+- A rating tries every whole return period from 2 to the number of years that count for the culvert's
+  duration, whatever its design's is. It carries none if a usable year has no whole window.
+- A rating's overflow years are those whose maximum, spread over the full duration, overflows it.
+- A culvert is unrated as `gauge_too_coarse` or `longer_than_a_day` when it's unassessed for that, and
+  otherwise as `record_too_short` if under two years count.
 - A flow that equals a culvert's capacity doesn't overflow it.
 - Culverts are ranked by their excess flow in m³/s, across all of a list's roads, and equal excesses
   share a rank. Roads are in the order of their worst culverts, and then of their names, by code
