@@ -1,7 +1,9 @@
 import keys
 import server/scenarios { Reply, TestClient }
 import ./flow { Design }
-import ./scene { Office, add_culvert, test_keys, with_server }
+import ./scene {
+  Office, add_culvert, fifty_year_pipe, set_up_hourly, six_years, test_keys, with_server,
+}
 
 with scenarios
 with Keys, keys.KeyChecks = test_keys()
@@ -50,7 +52,7 @@ test "each culvert is assessed by its own gauge, or listed with the reason that 
     _ = scene.add_gauge(office.technician, "Unread", 60)
     for name in ["known", "quick", "rare", "elsewhere"] { add_culvert(dana, 1, name, "0.5") }
     _ = dana.patch("/culverts/2", `{"design":{"concentration_minutes":30}}`)
-    _ = dana.patch("/culverts/3", `{"design":{"return_period_years":50}}`)
+    _ = dana.patch("/culverts/3", `{"design":{"return_period_years":50,"capacity_m3s":1}}`)
     _ = dana.patch("/culverts/4", `{"gauge_id":2}`)
 
     reply = dana.get("/undersized")
@@ -138,8 +140,7 @@ const too_many_gaps: Str = `{"unassessed":"gaps_too_frequent"}`
 
 // Adds a culvert on road 1 and gauge 1, and returns its assessment.
 fn assess_new(dana: TestClient, name: Str, design: Design) -> Reply {
-  body = json.object().put("road_id", 1).put("gauge_id", 1).put("name", name).put("design", design)
-  dana.get("/culverts/{dana.post("/culverts", body.finish()).int_at("id")}/assessment")
+  dana.get("/culverts/{scene.add_design(dana, name, design)}/assessment")
 }
 
 test "a culvert doesn't pass on a storm that leaves out its gauge's wet years" {
@@ -222,5 +223,69 @@ test "excluded years don't stop a culvert from passing" {
     dana = set_up_gaps(9).designer
     expect dana.get("/gauges/1/table").json_at("excluded_years") == "[2020,2021]"
     expect assess_new(dana, "km 4", pipe).json_at("adequate.flow_m3s") == "0.127"
+  })
+}
+
+// ## Culverts that are known to fail
+
+const too_short: Str = `{"unassessed":"record_too_short"}`
+
+test "a culvert that the record's rarest storm overflows is ranked by that excess" {
+  with_server(() => {
+    dana = set_up_hourly(six_years()).designer
+    scene.add_seven_pipes(dana)
+
+    demand = `{"storm":{"minutes":60,"return_period_years":6,"depth_mm":58.4,`
+      + `"intensity_mm_per_hour":58.4},"flow_m3s":2.920,"excess_m3s":0.420,`
+      + `"percent_of_capacity":117`
+    expect dana.get("/culverts/1/assessment").body
+      == `{"undersized":` + demand + `,"at_least":true}}`
+    expect dana.get("/culverts/7/assessment").body == `{"undersized":` + demand + "}}"
+    expect dana.get("/gauges/1/storm?minutes=60&return_period_years=7").status() == 422
+
+    expect dana.get("/culverts/2/assessment").body == too_short
+    passed = dana.get("/culverts/5/assessment")
+    expect passed.json_at("adequate.flow_m3s") == "2.335" and not passed.contains("at_least")
+
+    reply = dana.get("/undersized?road_id=1")
+    expect listed(reply) == [
+      "Route 9: #1 1.000 1.920",
+      "Route 9: #2 2.500 0.420",
+      "Route 9: #2 6-year 0.420",
+      "Route 9: #4 4-year 0.125",
+      "Route 9: #5 2.919 0.001",
+    ]
+    list = json.decode<Findings>(reply.body).roads[0]
+    expect list.undersized.map(row => row.demand.at_least) == [true, true, false, false, true]
+    expect list.unassessed.map(row => row.culvert.name) == ["2.920"] and list.adequate_count == 1
+  })
+}
+
+test "a known failure counts toward its road's place" {
+  with_server(() => {
+    dana = scene.set_up_office().designer
+    add_culvert(dana, 1, "common", "0.6")
+    add_culvert(dana, 2, "rare", "0.5")
+    expect dana.patch("/culverts/2", `{"design":{"return_period_years":50}}`).status() == 200
+    expect listed(dana.get("/undersized"))
+      == ["Valley Road: #1 rare 0.500", "Route 9: #2 common 0.400"]
+  })
+}
+
+// Its storm lasts 11 hours, and fills it exactly with 50 mm.
+const slow_pipe = Design { ..fifty_year_pipe, concentration_minutes: 690, drainage_area_ha: 396 }
+
+test "a culvert can be known to fail on a part of the record" {
+  with_server(() => {
+    dana = set_up_hourly(scene.six_years_with_gaps()).designer
+    reply = assess_new(dana, "small", slow_pipe)
+    expect reply.int_at("undersized.storm.return_period_years") == 5
+    expect reply.json_at("undersized.storm.depth_mm") == "58.0"
+    expect reply.json_at("undersized.excess_m3s") == "0.400"
+    expect reply.json_at("undersized.at_least") == "true"
+
+    common = assess_new(dana, "common", Design { ..slow_pipe, return_period_years: 3 })
+    expect common.body == too_many_gaps
+    expect assess_new(dana, "large", Design { ..slow_pipe, capacity_m3s: 3 }).body == too_short
   })
 }

@@ -3,9 +3,10 @@
 // water takes to reach the culvert.
 import json { Json }
 import sql { Row }
+import ./frequency
 import ./history { History }
 import ./storms { Storm }
-import ./units { ReturnPeriod, minutes_per_day }
+import ./units { Minutes, ReturnPeriod, minutes_per_day }
 
 // In cubic meters a second, so its `units` are liters a second.
 pub type Flow = Decimal(3)
@@ -48,20 +49,76 @@ fn peak_flow(design: Design, storm: Storm) -> Flow {
   Flow.units(product.ceil_div(6000 * storm.minutes))
 }
 
-// The excess is negative if there's capacity to spare.
-pub data Demand { storm: Storm, flow_m3s: Flow, excess_m3s: Flow, percent_of_capacity: Int }
+pub data Demand {
+  storm: Storm,
+  flow_m3s: Flow,
+  excess_m3s: Flow,  // This is negative if there's capacity to spare.
+  percent_of_capacity: Int,
+  at_least: Bool = false,  // This is true if the storm stands in for a rarer one.
+}
+
+// Writing `"at_least": false` would put older builds' reports out of date.
+pub Demand is Json { omits_defaults = true }
+
+// True if the demand's flow and excess are those of its storm at this culvert.
+spec fn Demand.is_for(self, design: Design) -> Bool {
+  @flow_m3s == peak_flow(design, @storm)
+    and @excess_m3s.units == @flow_m3s.units - design.capacity_m3s.units
+}
+
+fn demand_of(design: Design, storm: Storm) -> Demand {
+  claim result.storm == storm and result.is_for(design) and not result.at_least
+  claim (result.excess_m3s > 0) == overflows(design, storm)
+
+  flow_m3s = peak_flow(design, storm)
+  Demand {
+    storm,
+    flow_m3s,
+    excess_m3s: flow_m3s - design.capacity_m3s,
+    percent_of_capacity: (flow_m3s.units * 100).ceil_div(design.capacity_m3s.units),
+  }
+}
 
 pub type Obstacle = gauge_too_coarse | longer_than_a_day | record_too_short | gaps_too_frequent
 
 pub type Assessment = adequate(Demand) | undersized(Demand) | unassessed(Obstacle)
 pub Assessment is Json
 
-// The storm that a culvert has to carry, if its gauge can give one.
-spec fn storm_for(design: Design, record: History) -> Storm? {
+// The storm of this period that lasts for the culvert's duration, if its gauge can give one.
+spec fn storm_at(design: Design, record: History, period: ReturnPeriod) -> Storm? {
   if not (record.interval <= design.concentration_minutes <= 24 * 60) { return none }
 
   width = design.concentration_minutes / record.interval
-  storms.design_storm(record, width * record.interval, design.return_period_years)
+  storms.design_storm(record, width * record.interval, period)
+}
+
+// The storm that a culvert has to carry.
+spec fn storm_for(design: Design, record: History) -> Storm? {
+  storm_at(design, record, design.return_period_years)
+}
+
+spec fn years_for(design: Design, record: History) -> Int {
+  if not (record.interval <= design.concentration_minutes <= 24 * 60) { return 0 }
+
+  record.maxima(design.concentration_minutes / record.interval).size
+}
+
+proof fn rarer_overflows_too(
+  design: Design,
+  record: History,
+  common: ReturnPeriod,
+  rare: ReturnPeriod,
+) {
+  claim if common <= rare
+      and storm_at(design, record, common) is some(commoner)
+      and storm_at(design, record, rare) is some(rarer) {
+    overflows(design, rarer) or not overflows(design, commoner)
+  }
+
+  if common <= rare and years_for(design, record) > 0 {
+    maxima = record.maxima(design.concentration_minutes / record.interval)
+    frequency.rarer_is_no_lighter(maxima.map(maximum => maximum.burst.tenths), common, rare)
+  }
 }
 
 spec fn rests_on_every_usable_year(storm: Storm, record: History) -> Bool {
@@ -69,6 +126,8 @@ spec fn rests_on_every_usable_year(storm: Storm, record: History) -> Bool {
 }
 
 pub fn assess(design: Design, record: History) -> Assessment {
+  spec years = years_for(design, record)
+
   // Rounding never passes a culvert that overflows, or fails one that doesn't.
   claim if result is :adequate(demand) { not overflows(design, demand.storm) }
   claim if result is :undersized(demand) { overflows(design, demand.storm) }
@@ -81,15 +140,32 @@ pub fn assess(design: Design, record: History) -> Assessment {
     result is :undersized(_)
   }
 
+  // A short record never hides a culvert that fails in a storm that it's meant to carry.
+  claim every period: ReturnPeriod {
+    if period <= design.return_period_years and storm_at(design, record, period) is some(storm) {
+      result is :undersized(_) or not overflows(design, storm)
+    }
+  } by {
+    if years >= 2 {
+      rarer_overflows_too(design, record, period, min(design.return_period_years, years))
+    }
+  }
+
   claim if result is :adequate(demand) | :undersized(demand) {
     design.concentration_minutes - record.interval < demand.storm.minutes
       and demand.storm.minutes <= design.concentration_minutes
       and demand.storm.minutes % record.interval == 0
-      and storms.design_storm(record, demand.storm.minutes, design.return_period_years)
-        == demand.storm
-      and demand.flow_m3s == peak_flow(design, demand.storm)
-      and demand.excess_m3s.units == demand.flow_m3s.units - design.capacity_m3s.units
+      and demand.storm.return_period_years == min(design.return_period_years, years)
+      and storm_at(design, record, demand.storm.return_period_years) == demand.storm
+      and demand.is_for(design)
   }
+
+  // A commoner storm than the culvert's own never passes it, and is always marked.
+  claim if result is :adequate(demand) {
+    storm_for(design, record) == demand.storm and not demand.at_least
+  }
+
+  claim if result is :undersized(demand) { demand.at_least == (design.return_period_years > years) }
 
   // Gaps only stop a culvert from passing if they leave out a usable year.
   claim if result is :unassessed(:gaps_too_frequent) {
@@ -97,9 +173,10 @@ pub fn assess(design: Design, record: History) -> Assessment {
   }
 
   claim (result is :adequate(_) | :undersized(_) | :unassessed(:gaps_too_frequent))
-    == (record.interval <= design.concentration_minutes <= 24 * 60
-      and design.return_period_years
-        <= record.maxima(design.concentration_minutes / record.interval).size)
+    == (design.return_period_years <= years
+      or (years >= 2
+        and storm_at(design, record, years) is some(storm)
+        and overflows(design, storm)))
 
   // A longer window than the culvert's own would spread a burst out, and understate the flow. So
   // the time is rounded down to whole readings, and never up.
@@ -108,16 +185,18 @@ pub fn assess(design: Design, record: History) -> Assessment {
   width = design.concentration_minutes / record.interval
 
   storm = storms.design_storm(record, width * record.interval, design.return_period_years)
-    else return :unassessed(:record_too_short)
-  flow_m3s = peak_flow(design, storm)
-  demand = Demand {
-    storm,
-    flow_m3s,
-    excess_m3s: flow_m3s - design.capacity_m3s,
-    percent_of_capacity: (flow_m3s.units * 100).ceil_div(design.capacity_m3s.units),
-  }
-
-  if flow_m3s > design.capacity_m3s { return :undersized(demand) }
+    else return assess_beyond_record(design, record, width * record.interval)
+  demand = demand_of(design, storm)
+  if demand.excess_m3s > 0 { return :undersized(demand) }
   if not record.years_without_window(width).is_empty() { return :unassessed(:gaps_too_frequent) }
   :adequate(demand)
+}
+
+// The culvert's own storm can't be estimated, but it could be no lighter than the rarest that can.
+// So that one can fail the culvert, and can never pass it.
+fn assess_beyond_record(design: Design, record: History, minutes: Minutes) -> Assessment {
+  storm = storms.rarest_storm(record, minutes) else return :unassessed(:record_too_short)
+  demand = demand_of(design, storm)
+  if demand.excess_m3s <= 0 { return :unassessed(:record_too_short) }
+  :undersized(Demand { ..demand, at_least: true })
 }

@@ -44,6 +44,16 @@ test "a culvert that can't be assessed says why" {
   expect verdict(Design { ..pipe, return_period_years: 3 }) == "record_too_short"
 }
 
+test "it takes two years to know that a culvert fails" {
+  period = each(3, Int.max_value())
+  small = Design { ..pipe, capacity_m3s: 0.999, return_period_years: period }
+  record = two_years(60, [360])
+  expect assess(small, record) is :undersized(demand)
+    and demand.storm.return_period_years == 2
+    and demand.at_least
+  expect assess(small, History(60, record.years[..each(0, 1)])) is :unassessed(:record_too_short)
+}
+
 test "a year with no whole window stops a culvert from passing just if it's usable" {
   whole = two_years(60, [360, 400]).years
   year = each(1700, 2020, 2023, 9999)

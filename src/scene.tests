@@ -8,6 +8,7 @@ import server/scenarios { Reply, TestClient, as_user }
 import server/test_db
 import ./access { Role }
 import ./database
+import ./flow { Design }
 import ./main as service
 
 const admin_token: Str = "the admin's token for tests"
@@ -89,4 +90,65 @@ pub fn set_up_office() -> Office {
   expect designer.post("/roads", `{"name":"Route 9"}`).status() == 201
   expect designer.post("/roads", `{"name":"Valley Road"}`).status() == 201
   office
+}
+
+// ## A record that's shorter than its culverts' return periods
+
+// Returns the hourly readings of 2015 to 2020, which have one wet hour a year. Their storms of 2 to
+// 6 years have 35.0, 46.7, 52.5, 56.0 and 58.4 mm.
+pub fn six_years() -> List<Text> {
+  var lines = dry_years(2015, 2020, 60)
+  for at, depth_mm in [30, 60, 10, 50, 20, 40] {
+    noon = "{2015 + at}-06-01T12:00:00.000Z"
+    lines = lines.replace("{noon},0", "{noon},{depth_mm}")
+  }
+
+  lines.lines().map(line => "{line}")
+}
+
+// The same, without the first reading of 2020 or every eleventh after it.
+pub fn six_years_with_gaps() -> List<Text> {
+  var lines = six_years()
+  for at, line in lines.split_off(lines.size - 366 * 24) {
+    if at % 11 != 0 { lines.push(line) }
+  }
+
+  lines
+}
+
+// Adds the staff, road 1, and the hourly gauge 1 with these readings.
+pub fn set_up_hourly(lines: [Text]) -> Office {
+  office = add_staff()
+  expect add_gauge(office.technician, "Mill Creek", 60).status() == 201
+  expect upload(office.technician, 1, lines.join("\n")).status() == 200
+  expect office.designer.post("/roads", `{"name":"Route 9"}`).status() == 201
+  office
+}
+
+// It's exactly full at 50 mm an hour.
+pub const fifty_year_pipe = Design {
+  capacity_m3s: 2.5,
+  drainage_area_ha: 36,
+  runoff_fraction: 0.5,
+  concentration_minutes: 60,
+  return_period_years: 50,
+}
+
+// Adds a culvert on road 1 and gauge 1, and returns its id.
+pub fn add_design(designer: TestClient, name: Str, design: Design) -> Int {
+  body = json.object().put("road_id", 1).put("gauge_id", 1).put("name", name).put("design", design)
+  designer.post("/culverts", body.finish()).int_at("id")
+}
+
+// Adds culverts 1 to 7. Each is named for the way that it differs from `fifty_year_pipe`.
+pub fn add_seven_pipes(designer: TestClient) {
+  capacities: List<flow.Capacity> = [2.5, 2.92, 2.919, 1]
+  for capacity_m3s in capacities {
+    _ = add_design(designer, "{capacity_m3s}", Design { ..fifty_year_pipe, capacity_m3s })
+  }
+
+  for years in [3, 4, 6] {
+    design = Design { ..fifty_year_pipe, return_period_years: years }
+    _ = add_design(designer, "{years}-year", design)
+  }
 }

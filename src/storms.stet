@@ -35,6 +35,14 @@ pub fn design_storm(record: History, minutes: Minutes, period: ReturnPeriod) -> 
   }
 }
 
+// Returns the rarest storm that the record supports, or none if it's too short for any.
+pub fn rarest_storm(record: History, minutes: Minutes) -> Storm? {
+  require minutes % record.interval == 0
+
+  years = record.maxima(minutes / record.interval).size
+  design_storm(record, minutes, try ReturnPeriod.of(years))
+}
+
 pub data TableRow {
   minutes: Minutes,
   years_of_record: Size,

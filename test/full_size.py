@@ -118,20 +118,37 @@ def model_maxima(minutes):
     return {year: run.tenths for year, run in model_runs(minutes).items()}
 
 
+def model_minutes(design):
+    return design["concentration_minutes"] // 5 * 5
+
+
+def model_storm(minutes, period):
+    """Returns the depth in tenths of a millimeter."""
+    ranked = sorted(model_maxima(minutes).values(), reverse=True)
+    rank, part = divmod(Fraction(len(ranked) + 1, period), 1)
+    return math.ceil(ranked[rank - 1] * (1 - part) + ranked[rank] * part)
+
+
+def model_excess(design, tenths):
+    """Returns the flow less the capacity in m³/s, if this much rain falls in the culvert's duration."""
+    intensity = Fraction(tenths, 10) * 60 / model_minutes(design)
+    flow = design["runoff_fraction"] * intensity * design["drainage_area_ha"] / 360
+    return Fraction(math.ceil(flow * 1000), 1000) - design["capacity_m3s"]
+
+
 def model_assessment(design):
-    """Returns the verdict, with the flow less the capacity in m³/s, or the reason that there's none."""
-    minutes, period = design["concentration_minutes"] // 5 * 5, design["return_period_years"]
+    """Returns the verdict, with the excess or the reason that there's none."""
+    minutes, period = model_minutes(design), design["return_period_years"]
     if minutes == 0:
         return "unassessed", "gauge_too_coarse"
     if design["concentration_minutes"] > 1440:
         return "unassessed", "longer_than_a_day"
-    ranked = sorted(model_maxima(minutes).values(), reverse=True)
-    if period > len(ranked):
+    years = len(model_maxima(minutes))
+    if period > years:
+        if years >= 2 and (least := model_excess(design, model_storm(minutes, years))) > 0:
+            return "undersized", least
         return "unassessed", "record_too_short"
-    rank, part = divmod(Fraction(len(ranked) + 1, period), 1)
-    depth = Fraction(math.ceil(ranked[rank - 1] * (1 - part) + ranked[rank] * part), 10)
-    flow = design["runoff_fraction"] * (depth * 60 / minutes) * design["drainage_area_ha"] / 360
-    excess = Fraction(math.ceil(flow * 1000), 1000) - design["capacity_m3s"]
+    excess = model_excess(design, model_storm(minutes, period))
     if excess > 0:
         return "undersized", excess
     if set(model_maxima(minutes)) != set(filter(is_usable, YEARS)):
@@ -234,6 +251,11 @@ def check_report(designer, reviewer):
     assert ("unassessed", "gaps_too_frequent") in whole_day
     assert any(verdict == "undersized" for verdict, _ in whole_day)
 
+    # No storm is as rare as 10 years. Some such culverts are known to fail, and some aren't.
+    too_rare = [model_assessment(c["design"]) for c in culverts if c["design"]["return_period_years"] == 10]
+    assert ("unassessed", "record_too_short") in too_rare
+    assert any(verdict == "undersized" for verdict, _ in too_rare)
+
     call(designer, "/reports", {}, 201)
     call(reviewer, "/reports/1/review", {"decision": "approve"})
     report = call(designer, "/reports/1")
@@ -252,6 +274,11 @@ def check_report(designer, reviewer):
             (-row["demand"]["excess_m3s"], row["culvert"]["id"]) for row in listed["undersized"]
         ] == undersized
         assert listed["adequate_count"] == len(model) - len(unassessed) - len(undersized)
+        for row in listed["undersized"]:
+            design, demand = row["culvert"]["design"], row["demand"]
+            period, years = design["return_period_years"], len(model_maxima(model_minutes(design)))
+            shown = demand["storm"]["return_period_years"], demand.get("at_least", "absent")
+            assert shown == ((years, True) if period > years else (period, "absent"))
 
     check_ranking(report["findings"]["roads"])
 
