@@ -141,3 +141,39 @@ test "an older build's report is out of date just if it passed a culvert on too 
     expect rex.post("/reports/2/review", `{"decision":"approve"}`).text_at("status") == "approved"
   })
 }
+
+test "a report keeps its known failure after a correction takes that away" {
+  with_server(() => {
+    office = scene.set_up_hourly(scene.six_years())
+    dana = office.designer
+    _ = scene.add_design(dana, "km 4", scene.fifty_year_pipe)
+    demand = dana.get("/culverts/1/assessment").json_at("undersized")
+    expect dana.post("/reports", `{"road_id":1}`).status() == 201
+
+    expect upload(office.technician, 1, "2016-06-01T12:00:00Z,6.0", replaces: true).status() == 200
+    expect dana.get("/culverts/1/assessment").text_at("unassessed") == "record_too_short"
+
+    saved = dana.get("/reports/1").json_at("findings.roads.0.undersized.0.demand")
+    expect saved == demand and saved.contains(`"at_least":true`)
+    expect decide(office.reviewer, :approve).text_at("code") == "out_of_date"
+  })
+}
+
+const short_record_rows: Sql = embed "reports_short_record.sql"
+
+test "an older build's report is out of date if it has a known failure, and otherwise current" {
+  test_db.run(service.main, database.Migrations.steps[..12], inserts: [short_record_rows], () => {
+    rex = scene.add_account("rex", :reviewer)
+    assessment = rex.get("/culverts/1/assessment")
+    expect assessment.json_at("undersized.excess_m3s") == "0.420"
+    expect assessment.json_at("undersized.at_least") == "true"
+
+    outdated = rex.get("/reports/1")
+    expect outdated.text_at("findings.roads.0.unassessed.0.reason") == "record_too_short"
+    expect outdated.json_at("is_current") == "false"
+    expect decide(rex, :approve).text_at("code") == "out_of_date"
+
+    expect rex.get("/reports/2").json_at("is_current") == "true"
+    expect rex.post("/reports/2/review", `{"decision":"approve"}`).text_at("status") == "approved"
+  })
+}
