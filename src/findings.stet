@@ -1,4 +1,4 @@
-// Assesses culverts against the readings as they're stored now.
+// Assesses and rates culverts against the readings as they're stored now.
 import error
 import json { Json }
 import server/db { Tx }
@@ -11,6 +11,7 @@ import ./flow { Assessment }
 import ./gauges { Gauge }
 import ./history { History }
 import ./ranking { Assessed, RoadList }
+import ./rating { Rating }
 import ./roads { Road }
 import ./storms { RainfallTable }
 import ./summaries
@@ -20,6 +21,7 @@ pub const limits = http.Options { cpu: 20s }
 
 pub fn add_routes(edit router: http.Router<Bearer>) {
   router.query("GET /culverts/:id/assessment", show_assessment)
+  router.query("GET /culverts/:id/rating", show_rating)
   router.with(limits, group => group.query("GET /undersized", show_findings))
 }
 
@@ -127,4 +129,10 @@ fn show_assessment(_: SignedIn<Bearer>, edit tx: Tx, id: Id<Culverts>) -> Assess
   culvert = error.found(tx.find<Culvert>(access.culverts(), id))
   gauge = gauges.find(edit tx, culvert.gauge_id)
   flow.assess(culvert.design, summaries.history_of(edit tx, gauge))
+}
+
+fn show_rating(_: SignedIn<Bearer>, edit tx: Tx, id: Id<Culverts>) -> Rating {
+  culvert = error.found(tx.find<Culvert>(access.culverts(), id))
+  gauge = gauges.find(edit tx, culvert.gauge_id)
+  rating.rate(culvert.design, summaries.history_of(edit tx, gauge))
 }

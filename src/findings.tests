@@ -1,6 +1,6 @@
 import keys
-import server/scenarios { Reply, TestClient }
-import ./flow { Design }
+import server/scenarios { Reply, TestClient, anonymous }
+import ./flow { Demand, Design }
 import ./scene {
   Office, add_culvert, fifty_year_pipe, set_up_hourly, six_years, test_keys, with_server,
 }
@@ -287,5 +287,103 @@ test "a culvert can be known to fail on a part of the record" {
     common = assess_new(dana, "common", Design { ..slow_pipe, return_period_years: 3 })
     expect common.body == too_many_gaps
     expect assess_new(dana, "large", Design { ..slow_pipe, capacity_m3s: 3 }).body == too_short
+  })
+}
+
+// ## Ratings
+
+fn describe(demand: Demand?) -> Text {
+  Demand { storm, flow_m3s, .. } = demand else return "none"
+  "{storm.return_period_years} ({storm.depth_mm} mm, {flow_m3s})"
+}
+
+// Returns the period, depth and flow of the rating's two storms, and its overflow years.
+fn rating_of(client: TestClient, id: Int) -> Text {
+  match json.decode<Rating>(client.get("/culverts/{id}/rating").body) {
+    :rated(rated) => "carries {describe(rated.carries)}, fails at {describe(rated.fails_at)}, {rated.overflow_years}"
+    :unrated(reason) => "{reason.name}"
+  }
+}
+
+test "a rating has the rarest storm that's carried and the commonest that isn't" {
+  with_server(() => {
+    dana = set_up_hourly(six_years()).designer
+    scene.add_seven_pipes(dana)
+
+    // These only differ in their return periods.
+    for id in [1, 5, 6, 7] {
+      expect dana.get("/culverts/{id}/rating").body
+        == `{"rated":{"minutes":60,"years_of_record":6,`
+          + `"carries":{"storm":{"minutes":60,"return_period_years":3,"depth_mm":46.7,`
+          + `"intensity_mm_per_hour":46.7},`
+          + `"flow_m3s":2.335,"excess_m3s":-0.165,"percent_of_capacity":94},`
+          + `"fails_at":{"storm":{"minutes":60,"return_period_years":4,"depth_mm":52.5,`
+          + `"intensity_mm_per_hour":52.5},`
+          + `"flow_m3s":2.625,"excess_m3s":0.125,"percent_of_capacity":105},`
+          + `"overflow_years":[2016],"excluded_years":[],"years_without_window":[]}}`
+    }
+
+    expect rating_of(dana, 2) == "carries 6 (58.4 mm, 2.920), fails at none, [2016]"
+    full = dana.get("/culverts/2/rating")
+    expect full.json_at("rated.carries.excess_m3s") == "0.000"
+    expect full.json_at("rated.fails_at") == "null"
+
+    expect rating_of(dana, 3) == "carries 5 (56.0 mm, 2.800), fails at 6 (58.4 mm, 2.920), [2016]"
+    expect rating_of(dana, 4)
+      == "carries none, fails at 2 (35.0 mm, 1.750), [2015, 2016, 2018, 2020]"
+
+    expect dana.get("/culverts/8/rating").status() == 404
+    expect anonymous().get("/culverts/1/rating").status() == 401
+  })
+}
+
+test "a culvert carries nothing on a part of the record, but can fail on it" {
+  with_server(() => {
+    dana = set_up_hourly(scene.six_years_with_gaps()).designer
+    _ = scene.add_design(dana, "small", slow_pipe)
+    expect rating_of(dana, 1) == "carries none, fails at 4 (55.0 mm, 2.750), [2016]"
+
+    _ = scene.add_design(dana, "large", Design { ..slow_pipe, capacity_m3s: 3 })
+    expect dana.get("/culverts/2/rating").body
+      == `{"rated":{"minutes":660,"years_of_record":5,"carries":null,"fails_at":null,`
+        + `"overflow_years":[],"excluded_years":[],"years_without_window":[2020]}}`
+  })
+}
+
+test "a culvert can carry a storm that leaves out an excluded year" {
+  with_server(() => {
+    dana = set_up_hourly(six_years().filter(line => not line.starts_with("2016"))).designer
+    expect assess_new(dana, "km 4", fifty_year_pipe).body == too_short
+    expect rating_of(dana, 1) == "carries 5 (48.0 mm, 2.400), fails at none, []"
+    reply = dana.get("/culverts/1/rating")
+    expect reply.int_at("rated.years_of_record") == 5
+    expect reply.json_at("rated.excluded_years") == "[2016]"
+  })
+}
+
+test "a culvert with no storm to try is unrated, and says why" {
+  with_server(() => {
+    office = set_up_hourly(six_years().filter(line => line.starts_with("2016")))
+    dana = office.designer
+    expect assess_new(dana, "km 4", fifty_year_pipe).body == too_short
+    reply = dana.get("/culverts/1/rating")
+    expect reply.status() == 200 and reply.body == `{"unrated":"record_too_short"}`
+
+    expect scene.upload(office.technician, 1, six_years().join("\n")).status() == 200
+    expect dana.patch("/culverts/1", `{"design":{"concentration_minutes":59}}`).status() == 200
+    expect rating_of(dana, 1) == "gauge_too_coarse"
+    expect dana.patch("/culverts/1", `{"design":{"concentration_minutes":1441}}`).status() == 200
+    expect rating_of(dana, 1) == "longer_than_a_day"
+  })
+}
+
+test "a rating follows a corrected reading" {
+  with_server(() => {
+    office = set_up_hourly(six_years())
+    (tess, dana) = (office.technician, office.designer)
+    _ = scene.add_design(dana, "km 4", fifty_year_pipe)
+    expect rating_of(tess, 1) == "carries 3 (46.7 mm, 2.335), fails at 4 (52.5 mm, 2.625), [2016]"
+    expect scene.upload(tess, 1, "2016-06-01T12:00:00Z,6.0", replaces: true).status() == 200
+    expect rating_of(tess, 1) == "carries 6 (48.4 mm, 2.420), fails at none, []"
   })
 }

@@ -6,7 +6,7 @@ import sql { Row }
 import ./frequency
 import ./history { History }
 import ./storms { Storm }
-import ./units { Minutes, ReturnPeriod, minutes_per_day }
+import ./units { Millimeters, Minutes, ReturnPeriod, Width, minutes_per_day }
 
 // In cubic meters a second, so its `units` are liters a second.
 pub type Flow = Decimal(3)
@@ -27,26 +27,30 @@ pub data Design is Json, Row {
 
 // A tenth of a millimeter on a hundredth of a hectare is 10 liters, and a thousandth of that is a
 // centiliter.
-spec fn runoff_centiliters(design: Design, storm: Storm) -> Int {
-  storm.depth_mm.units * design.drainage_area_ha.units * design.runoff_fraction.units
+spec fn runoff_centiliters(design: Design, depth_mm: Millimeters) -> Int {
+  depth_mm.units * design.drainage_area_ha.units * design.runoff_fraction.units
 }
 
-spec fn carried_centiliters(liters_per_second: Int, storm: Storm) -> Int {
-  liters_per_second * 100 * storm.minutes * 60
+spec fn carried_centiliters(liters_per_second: Int, minutes: Int) -> Int {
+  liters_per_second * 100 * minutes * 60
 }
 
-// True if more water runs off during the storm than the culvert can carry in that time.
+// True if more of this rain runs off than the culvert can carry in this time.
+pub spec fn is_too_much(design: Design, depth_mm: Millimeters, minutes: Int) -> Bool {
+  runoff_centiliters(design, depth_mm) > carried_centiliters(design.capacity_m3s.units, minutes)
+}
+
 pub spec fn overflows(design: Design, storm: Storm) -> Bool {
-  runoff_centiliters(design, storm) > carried_centiliters(design.capacity_m3s.units, storm)
+  is_too_much(design, storm.depth_mm, storm.minutes)
 }
 
 // Q = C i A / 360, rounded up to a liter a second.
-fn peak_flow(design: Design, storm: Storm) -> Flow {
-  claim carried_centiliters(result.units - 1, storm) < runoff_centiliters(design, storm)
-  claim runoff_centiliters(design, storm) <= carried_centiliters(result.units, storm)
+pub fn peak_flow(design: Design, depth_mm: Millimeters, minutes: Minutes) -> Flow {
+  claim carried_centiliters(result.units - 1, minutes) < runoff_centiliters(design, depth_mm)
+  claim runoff_centiliters(design, depth_mm) <= carried_centiliters(result.units, minutes)
 
-  product = design.runoff_fraction.units * storm.depth_mm.units * design.drainage_area_ha.units
-  Flow.units(product.ceil_div(6000 * storm.minutes))
+  product = design.runoff_fraction.units * depth_mm.units * design.drainage_area_ha.units
+  Flow.units(product.ceil_div(6000 * minutes))
 }
 
 pub data Demand {
@@ -62,15 +66,15 @@ pub Demand is Json { omits_defaults = true }
 
 // True if the demand's flow and excess are those of its storm at this culvert.
 spec fn Demand.is_for(self, design: Design) -> Bool {
-  @flow_m3s == peak_flow(design, @storm)
+  @flow_m3s == peak_flow(design, @storm.depth_mm, @storm.minutes)
     and @excess_m3s.units == @flow_m3s.units - design.capacity_m3s.units
 }
 
-fn demand_of(design: Design, storm: Storm) -> Demand {
+pub fn demand_of(design: Design, storm: Storm) -> Demand {
   claim result.storm == storm and result.is_for(design) and not result.at_least
   claim (result.excess_m3s > 0) == overflows(design, storm)
 
-  flow_m3s = peak_flow(design, storm)
+  flow_m3s = peak_flow(design, storm.depth_mm, storm.minutes)
   Demand {
     storm,
     flow_m3s,
@@ -80,6 +84,22 @@ fn demand_of(design: Design, storm: Storm) -> Demand {
 }
 
 pub type Obstacle = gauge_too_coarse | longer_than_a_day | record_too_short | gaps_too_frequent
+
+// Returns the reason that the gauge can't measure a storm of the culvert's duration, if there is
+// one.
+pub fn duration_obstacle(design: Design, record: History) -> Obstacle? {
+  if design.concentration_minutes < record.interval { return :gauge_too_coarse }
+  if design.concentration_minutes > minutes_per_day { return :longer_than_a_day }
+  none
+}
+
+// A longer window than the culvert's own would spread a burst out, and understate the flow. So the
+// time is rounded down to whole readings, and never up.
+pub fn width_for(design: Design, record: History) -> Width {
+  require duration_obstacle(design, record) is none
+
+  design.concentration_minutes / record.interval
+}
 
 pub type Assessment = adequate(Demand) | undersized(Demand) | unassessed(Obstacle)
 pub Assessment is Json
@@ -178,11 +198,8 @@ pub fn assess(design: Design, record: History) -> Assessment {
         and storm_at(design, record, years) is some(storm)
         and overflows(design, storm)))
 
-  // A longer window than the culvert's own would spread a burst out, and understate the flow. So
-  // the time is rounded down to whole readings, and never up.
-  if design.concentration_minutes < record.interval { return :unassessed(:gauge_too_coarse) }
-  if design.concentration_minutes > minutes_per_day { return :unassessed(:longer_than_a_day) }
-  width = design.concentration_minutes / record.interval
+  if duration_obstacle(design, record) is some(obstacle) { return :unassessed(obstacle) }
+  width = width_for(design, record)
 
   storm = storms.design_storm(record, width * record.interval, design.return_period_years)
     else return assess_beyond_record(design, record, width * record.interval)

@@ -167,6 +167,7 @@ test "an older build's report is out of date if it has a known failure, and othe
     assessment = rex.get("/culverts/1/assessment")
     expect assessment.json_at("undersized.excess_m3s") == "0.420"
     expect assessment.json_at("undersized.at_least") == "true"
+    expect rex.get("/culverts/1/rating").int_at("rated.fails_at.storm.return_period_years") == 4
 
     outdated = rex.get("/reports/1")
     expect outdated.text_at("findings.roads.0.unassessed.0.reason") == "record_too_short"
