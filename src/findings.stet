@@ -1,8 +1,9 @@
 // Assesses and rates culverts against the readings as they're stored now.
 import error
 import json { Json }
-import server/db { Tx }
+import server/db { Page, Tx }
 import server/http { SignedIn }
+import server/owned
 import server/row_ids { Id }
 import server/verbs { Verbs }
 import ./access { Bearer, Culverts, Gauges, Roads }
@@ -16,13 +17,16 @@ import ./roads { Road }
 import ./storms { RainfallTable }
 import ./summaries
 
-// For a route that may assess every culvert.
+// For a route that may assess every culvert, or read many gauges' records.
 pub const limits = http.Options { cpu: 20s }
 
 pub fn add_routes(edit router: http.Router<Bearer>) {
   router.query("GET /culverts/:id/assessment", show_assessment)
   router.query("GET /culverts/:id/rating", show_rating)
-  router.with(limits, group => group.query("GET /undersized", show_findings))
+  router.with(limits, group => {
+    group.query("GET /undersized", show_findings)
+    group.query("GET /ratings", list_ratings)
+  })
 }
 
 pub data GaugeTable { gauge: Gauge, rainfall: RainfallTable }
@@ -135,4 +139,29 @@ fn show_rating(_: SignedIn<Bearer>, edit tx: Tx, id: Id<Culverts>) -> Rating {
   culvert = error.found(tx.find<Culvert>(access.culverts(), id))
   gauge = gauges.find(edit tx, culvert.gauge_id)
   rating.rate(culvert.design, summaries.history_of(edit tx, gauge))
+}
+
+data RatedCulvert is Json { culvert: Culvert, rating: Rating }
+
+fn list_ratings(
+  _: SignedIn<Bearer>,
+  edit tx: Tx,
+  filter: RoadFilter,
+  paging: owned.Wanted<100>,
+) -> Page<RatedCulvert> {
+  page = tx.page<Culvert>(culverts.on_road(filter.road_id), "id", paging.page())
+
+  // A hundred gauges' records may not fit in memory, so this holds one at a time.
+  var items = List<RatedCulvert>()
+  for (gauge_id, at_gauge) in group_by_gauge(page.items) {
+    gauge = gauges.find(edit tx, gauge_id)
+    record = summaries.history_of(edit tx, gauge)
+    items.append(at_gauge.map(culvert => RatedCulvert {
+      culvert,
+      rating: rating.rate(culvert.design, record),
+    }))
+  }
+
+  items.sort_by(item => item.culvert.id)
+  Page { items, next: page.next }
 }

@@ -387,3 +387,49 @@ test "a rating follows a corrected reading" {
     expect rating_of(tess, 1) == "carries 6 (48.4 mm, 2.420), fails at none, []"
   })
 }
+
+// Checks a page of ratings against the same page of culverts and each one's own rating.
+fn checked_ratings(client: TestClient, query: Str) -> Page<RatedCulvert> {
+  page = json.decode<Page<RatedCulvert>>(client.get("/ratings{query}").body)
+  plain = json.decode<Page<Culvert>>(client.get("/culverts{query}").body)
+  expect page.items.map(item => item.culvert) == plain.items and page.next == plain.next
+  for item in page.items {
+    expect json.encode(item.rating) == client.get("/culverts/{item.culvert.id}/rating").body
+  }
+
+  page
+}
+
+test "ratings are listed by road, a page at a time" {
+  with_server(() => {
+    dana = set_up_hourly(six_years()).designer
+    scene.add_seven_pipes(dana)
+    expect dana.post("/roads", `{"name":"Valley Road"}`).status() == 201
+    add_culvert(dana, 2, "elsewhere", "1")
+    expect checked_ratings(dana, "?road_id=1").items.size == 7
+    expect checked_ratings(dana, "").items.size == 8
+    expect checked_ratings(dana, "?road_id=9").items.size == 0
+
+    for number in 0..94 { add_culvert(dana, 1, "km {number}", "1") }
+    first = checked_ratings(dana, "?road_id=1")
+    expect first.items.size == 100
+    next = first.next else panic("there's one more")
+    last = checked_ratings(dana, "?road_id=1&after={next}")
+    expect last.items.map(item => item.culvert.name) == ["km 93"] and last.next is none
+
+    expect anonymous().get("/ratings").status() == 401
+  })
+}
+
+test "ratings keep their culverts' order when their gauges alternate" {
+  with_server(() => {
+    office = scene.set_up_office()
+    dana = office.designer
+    expect scene.add_gauge(office.technician, "Unread", 60).status() == 201
+    for name in ["c", "b", "a"] { add_culvert(dana, 1, name, "1") }
+    expect dana.patch("/culverts/2", `{"gauge_id":2}`).status() == 200
+
+    page = checked_ratings(office.reviewer, "")
+    expect page.items.map(item => item.rating is :rated(_)) == [true, false, true]
+  })
+}

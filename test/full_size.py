@@ -156,6 +156,48 @@ def model_assessment(design):
     return "adequate", excess
 
 
+def model_rating(design):
+    _, reason = model_assessment(design)
+    if reason in ("gauge_too_coarse", "longer_than_a_day"):
+        return {"unrated": reason}
+    minutes = model_minutes(design)
+    maxima = model_maxima(minutes)
+    if len(maxima) < 2:
+        return {"unrated": "record_too_short"}
+    demands = [model_demand(design, period) for period in range(2, len(maxima) + 1)]
+    carried = [demand for demand in demands if demand["excess_m3s"] <= 0]
+    failed = [demand for demand in demands if demand["excess_m3s"] > 0]
+    left_out = [year for year in YEARS if is_usable(year) and year not in maxima]
+    return {
+        "rated": {
+            "minutes": minutes,
+            "years_of_record": len(maxima),
+            "carries": carried[-1] if carried and not left_out else None,
+            "fails_at": failed[0] if failed else None,
+            "overflow_years": [year for year in sorted(maxima) if model_excess(design, maxima[year]) > 0],
+            "excluded_years": [year for year in YEARS if not is_usable(year)],
+            "years_without_window": left_out,
+        }
+    }
+
+
+def model_demand(design, period):
+    minutes, capacity = model_minutes(design), design["capacity_m3s"]
+    tenths = model_storm(minutes, period)
+    excess = model_excess(design, tenths)
+    return {
+        "storm": {
+            "minutes": minutes,
+            "return_period_years": period,
+            "depth_mm": Fraction(tenths, 10),
+            "intensity_mm_per_hour": round(Fraction(tenths, 10) * 60 / minutes, 1),
+        },
+        "flow_m3s": capacity + excess,
+        "excess_m3s": excess,
+        "percent_of_capacity": math.ceil((capacity + excess) / capacity * 100),
+    }
+
+
 def check_rainfall(technician):
     call(technician, "/gauges", {"name": "Mill Creek", "interval_minutes": 5}, 201)
     assert call(technician, "/gauges/1/readings", as_csv(RECORD, 5))["added"] == PRESENT_BEFORE[-1]
@@ -281,6 +323,18 @@ def check_report(designer, reviewer):
             assert shown == ((years, True) if period > years else (period, "absent"))
 
     check_ranking(report["findings"]["roads"])
+    check_ratings(reviewer, culverts)
+
+
+def check_ratings(reader, culverts):
+    page = call(reader, "/ratings")
+    items = page["items"]
+    while page.get("next"):
+        page = call(reader, f"/ratings?after={page['next']}")
+        items += page["items"]
+    assert [item["culvert"] for item in items] == sorted(culverts, key=lambda culvert: culvert["id"])
+    for item in items:
+        assert item["rating"] == model_rating(item["culvert"]["design"]), item
 
 
 def check_ranking(roads):
