@@ -65,7 +65,7 @@ pub data Demand {
 pub Demand is Json { omits_defaults = true }
 
 // True if the demand's flow and excess are those of its storm at this culvert.
-spec fn Demand.is_for(self, design: Design) -> Bool {
+pub spec fn Demand.is_for(self, design: Design) -> Bool {
   @flow_m3s == peak_flow(design, @storm.depth_mm, @storm.minutes)
     and @excess_m3s.units == @flow_m3s.units - design.capacity_m3s.units
 }
@@ -105,7 +105,7 @@ pub type Assessment = adequate(Demand) | undersized(Demand) | unassessed(Obstacl
 pub Assessment is Json
 
 // The storm of this period that lasts for the culvert's duration, if its gauge can give one.
-spec fn storm_at(design: Design, record: History, period: ReturnPeriod) -> Storm? {
+pub spec fn storm_at(design: Design, record: History, period: ReturnPeriod) -> Storm? {
   if not (record.interval <= design.concentration_minutes <= 24 * 60) { return none }
 
   width = design.concentration_minutes / record.interval
@@ -117,13 +117,13 @@ spec fn storm_for(design: Design, record: History) -> Storm? {
   storm_at(design, record, design.return_period_years)
 }
 
-spec fn years_for(design: Design, record: History) -> Int {
+pub spec fn years_for(design: Design, record: History) -> Int {
   if not (record.interval <= design.concentration_minutes <= 24 * 60) { return 0 }
 
   record.maxima(design.concentration_minutes / record.interval).size
 }
 
-proof fn rarer_overflows_too(
+pub proof fn rarer_overflows_too(
   design: Design,
   record: History,
   common: ReturnPeriod,

@@ -2,10 +2,10 @@
 // period it was designed for.
 import json { Json }
 import time { Year }
-import ./flow { Demand, Design, Obstacle }
-import ./history { History }
+import ./flow { Demand, Design, Obstacle, overflows, storm_at }
+import ./history { History, Maximum }
 import ./storms
-import ./units { Millimeters, Minutes }
+import ./units { Millimeters, Minutes, ReturnPeriod }
 
 pub data Rated {
   minutes: Minutes,
@@ -22,7 +22,69 @@ pub Rated is Json { writes_null = true }
 pub type Rating = rated(Rated) | unrated(Obstacle)
 pub Rating is Json
 
+// True if this is the culvert's demand in one of the storms that the record supports.
+spec fn is_supported(demand: Demand, design: Design, record: History) -> Bool {
+  demand.storm.return_period_years <= flow.years_for(design, record)
+    and storm_at(design, record, demand.storm.return_period_years) == demand.storm
+    and demand.is_for(design)
+    and not demand.at_least
+}
+
+spec fn is_as_rare(shown: Demand?, period: Int) -> Bool {
+  shown is some(demand) and demand.storm.return_period_years >= period
+}
+
+spec fn is_no_rarer(shown: Demand?, period: Int) -> Bool {
+  shown is some(demand) and demand.storm.return_period_years <= period
+}
+
+spec fn Rating.carries(self, period: Int) -> Bool {
+  self is :rated(rated) and is_as_rare(rated.carries, period)
+}
+
+spec fn Rating.fails_by(self, period: Int) -> Bool {
+  self is :rated(rated) and is_no_rarer(rated.fails_at, period)
+}
+
 pub fn rate(design: Design, record: History) -> Rating {
+  spec readings = design.concentration_minutes / record.interval
+
+  claim (result is :rated(_)) == (flow.years_for(design, record) >= 2)
+  claim if result is :rated(rated) {
+    rated.minutes == readings * record.interval
+      and rated.years_of_record == record.maxima(readings).size
+      and rated.excluded_years == record.excluded_years().map(coverage => coverage.year)
+      and rated.years_without_window == record.years_without_window(readings)
+  }
+
+  claim if result is :rated(rated) and rated.carries is some(demand) {
+    is_supported(demand, design, record)
+      and not overflows(design, demand.storm)
+      and record.counts_every_usable_year(readings)
+  }
+
+  claim if result is :rated(rated) and rated.fails_at is some(demand) {
+    is_supported(demand, design, record) and overflows(design, demand.storm)
+  }
+
+  // No commoner storm than `fails_at` overflows it, and it passes no rarer one than `carries`.
+  claim every tried: ReturnPeriod {
+    if storm_at(design, record, tried) is some(storm) {
+      if overflows(design, storm) {
+        result.fails_by(tried)
+      } else {
+        result.carries(tried) or not record.counts_every_usable_year(readings)
+      }
+    }
+  }
+
+  claim if result is :rated(rated) {
+    rated.overflow_years
+      == record.maxima(readings)
+        .filter(maximum => would_overflow(design, maximum, rated.minutes))
+        .map(maximum => maximum.year)
+  }
+
   if flow.duration_obstacle(design, record) is some(obstacle) { return :unrated(obstacle) }
   width = flow.width_for(design, record)
   minutes = width * record.interval
@@ -31,6 +93,18 @@ pub fn rate(design: Design, record: History) -> Rating {
 
   var carries: Demand? = none, fails_at: Demand? = none
   for period in 2..maxima.size + 1 {
+    invariant every tried: ReturnPeriod {
+      if tried < period and storm_at(design, record, tried) is some(storm) {
+        if overflows(design, storm) {
+          is_no_rarer(fails_at, tried)
+        } else {
+          is_as_rare(carries, tried)
+        }
+      }
+    }
+
+    invariant fails_at is none or is_no_rarer(fails_at, period)
+
     storm = storms.design_storm(record, minutes, period) else panic("the record has enough years")
     demand = flow.demand_of(design, storm)
     if demand.excess_m3s <= 0 { carries = demand } else if fails_at is none { fails_at = demand }
@@ -40,10 +114,7 @@ pub fn rate(design: Design, record: History) -> Rating {
   years_without_window = record.years_without_window(width)
   if not years_without_window.is_empty() { carries = none }
 
-  overflowing = maxima.filter(maximum => {
-    flow.peak_flow(design, Millimeters.units(maximum.burst.tenths), minutes) > design.capacity_m3s
-  })
-
+  overflowing = maxima.filter(maximum => would_overflow(design, maximum, minutes))
   :rated(Rated {
     minutes,
     years_of_record: maxima.size,
@@ -53,4 +124,32 @@ pub fn rate(design: Design, record: History) -> Rating {
     excluded_years: record.excluded_years().map(coverage => coverage.year),
     years_without_window,
   })
+}
+
+// The depth is spread over the full duration, as a storm's is, even if its run was shorter.
+fn would_overflow(design: Design, maximum: Maximum, minutes: Minutes) -> Bool {
+  claim result == flow.is_too_much(design, Millimeters.units(maximum.burst.tenths), minutes)
+
+  flow.peak_flow(design, Millimeters.units(maximum.burst.tenths), minutes) > design.capacity_m3s
+}
+
+pub proof fn agrees_with_assessment(design: Design, record: History) {
+  claim (flow.assess(design, record) is :adequate(_))
+    == rate(design, record).carries(design.return_period_years)
+  claim (flow.assess(design, record) is :undersized(_))
+    == rate(design, record).fails_by(design.return_period_years)
+
+  no_carried_storm_overflows(design, record, design.return_period_years)
+}
+
+// A designer who reads that a culvert carries a storm can count on it for every commoner one too.
+pub proof fn no_carried_storm_overflows(design: Design, record: History, period: ReturnPeriod) {
+  claim if rate(design, record).carries(period)
+      and storm_at(design, record, period) is some(storm) {
+    not overflows(design, storm)
+  }
+
+  if rate(design, record) is :rated(rated) and rated.carries is some(demand) {
+    flow.rarer_overflows_too(design, record, period, demand.storm.return_period_years)
+  }
 }

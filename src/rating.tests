@@ -51,3 +51,13 @@ test "a gauge with no readings rates nothing, but a duration's reason comes firs
   expect rate(Design { ..pipe, concentration_minutes: 1441 }, unread)
     is :unrated(:longer_than_a_day)
 }
+
+test "a year's maximum is spread over the full duration, even if its run was shorter" {
+  years = List.filled_by(2, at => {
+    burst = Burst { start: 0, size: 1, tenths: 1000 + at }
+    YearSummary { year: 2001 + at, readings: 8758, bursts: [burst, burst] }
+  })
+
+  expect rate(Design { ..pipe, concentration_minutes: 120 }, History(60, years)) is :rated(rated)
+    and rated.overflow_years == [2002]
+}
