@@ -82,6 +82,8 @@ pub fn by_road(roads: [Road], culverts: [Assessed]) -> List<RoadList> {
   groups = culverts.group_by(item => item.culvert.road_id)
   lists = roads.map(road => list_for(road, groups.get(road.id) else [], excesses))
   prove lists.map(list => list.road) == roads
+
+  // A road's group has just its culverts. Without this step, the proof takes a long search.
   prove every list in lists {
     list.accounts_for(culverts.filter(item => item.culvert.road_id == list.road.id))
   }
