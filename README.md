@@ -32,6 +32,7 @@ api "$dana" /roads --json '{"name": "Route 9"}'
 api "$dana" /culverts --json '{"road_id": 1, "gauge_id": 1, "name": "km 4", "design": {
   "capacity_m3s": 0.5, "drainage_area_ha": 216, "runoff_fraction": 0.4,
   "concentration_minutes": 1440, "return_period_years": 2}}'
+api "$dana" /culverts/1/rating
 api "$dana" /undersized
 api "$dana" /reports --json '{"road_id": 1}'
 api "$rex" /reports/1/review --json '{"decision": "approve"}'
@@ -48,7 +49,8 @@ readings.
 
 A report from a build without `gaps_too_frequent` keeps its findings. If it counts a culvert as adequate
 that now has that reason, it isn't current, and can't be approved. One that was already approved stays
-approved, so look again at those whose `is_current` is false.
+approved, so look again at those whose `is_current` is false. The same goes for a report from a build
+without `at_least`, if it lists a culvert as `record_too_short` that's now known to fail.
 
 ## Routes
 Anyone with a token may read everything. Each write takes exactly one role.
@@ -67,6 +69,8 @@ Anyone with a token may read everything. Each write takes exactly one role.
 | `POST /roads`, `POST /culverts` | designer | Adds one |
 | `PATCH`, `DELETE /culverts/:id` | designer | Changes the fields that are sent, or removes it |
 | `GET /culverts/:id`, `/culverts/:id/assessment` | | A culvert, or its storm, flow and verdict |
+| `GET /culverts/:id/rating` | | The storms that it carries and fails at, whatever its own return period is |
+| `GET /ratings` | | Each `culvert` with its `rating`, with the same `?road_id=`, order and pages as `GET /culverts` |
 | `GET /undersized` | | The list by road, with its gauges' tables. `?road_id=` picks one road |
 | `POST /reports` | designer | Saves that list, for one `road_id` or, given `{}`, for all |
 | `GET /reports/:id` | | What was saved, and whether it `is_current` |
@@ -110,6 +114,43 @@ The method has three limits:
 
 NOTES.md has the finer rules.
 
+### Known failures
+Most culverts are designed for a storm that's rarer than their n years of record can give. If n is at
+least 2 and the n-year storm already overflows such a culvert, it's undersized, since its own storm could
+be no lighter. Its demand is that of the n-year storm, with `"at_least": true`, and it's ranked by that
+excess among all the others. Otherwise it's unassessed as `record_too_short`, and it's never adequate.
+
+**An `at_least` flow is a floor.** The culvert may deserve a worse rank, and a replacement can't be sized
+from it.
+
+### Reading a rating
+A rating tries a culvert against the storm of every whole return period from 2 to n. This one's capacity
+is 2.5 m³/s. It carries the 3-year storm, and overflows in the 4-year one:
+
+```json
+{"rated": {"minutes": 60, "years_of_record": 6,
+  "carries": {"storm": {"minutes": 60, "return_period_years": 3, "depth_mm": 46.7, "intensity_mm_per_hour": 46.7},
+    "flow_m3s": 2.335, "excess_m3s": -0.165, "percent_of_capacity": 94},
+  "fails_at": {"storm": {"minutes": 60, "return_period_years": 4, "depth_mm": 52.5, "intensity_mm_per_hour": 52.5},
+    "flow_m3s": 2.625, "excess_m3s": 0.125, "percent_of_capacity": 105},
+  "overflow_years": [2016], "excluded_years": [], "years_without_window": []}}
+```
+
+- `minutes` is the culvert's duration, and `years_of_record` is n, the years that count for it.
+- `carries` is the rarest of those storms that doesn't overflow it. It's null if they all do, or if
+  there are any `years_without_window`, since nothing passes on a part of the record.
+- `fails_at` is the commonest that overflows it. It's null if none does, which says nothing about
+  storms that are rarer than the record.
+- `overflow_years` are the years whose own maximum, spread over the full duration, would have overflowed
+  it. Check them against the road's record of floods. The wettest year can be heavier than the n-year
+  storm, so there can be one even if `fails_at` is null.
+- `excluded_years` and `years_without_window` weren't tried, so a flood in one of those won't be listed.
+
+So this culvert is adequate if it's designed for 2 or 3 years, and undersized for 4 or more. If there's
+no storm to try, the reply is `{"unrated": reason}`, with `gauge_too_coarse`, `longer_than_a_day` or, for n
+under 2, `record_too_short`. Ratings follow the readings and designs as they're stored now, and aren't
+in the list or in reports.
+
 ## What's proved, and what's only tested
 The numbers are those of the rules in NOTES.md. The proofs are of calls that return. They don't see
 into SQL, so which rows a query finds or saves is only tested. So is the way that a route turns its
@@ -144,16 +185,20 @@ request into a calculation, and the result into its reply.
 
 **4. The list**
 - Proved: Each culvert that's read is assessed once, on the record that's read for its own gauge. If
-  that record can't give its storm, it's unassessed. Otherwise it's undersized just if the storm's
-  unrounded flow exceeds its capacity, whichever years the storm rests on. If it doesn't, the culvert
-  is adequate if every usable year gave that storm a maximum, and `gaps_too_frequent` if not.
+  that record gives its storm, it's undersized just if the storm's unrounded flow exceeds its capacity,
+  whichever years the storm rests on. If it doesn't, the culvert is adequate if every usable year gave
+  that storm a maximum, and `gaps_too_frequent` if not.
+- Proved: If the record can't give its storm, it's undersized just if a storm that the record does give
+  for its duration overflows it, and otherwise unassessed. Its demand is then that of the record's rarest
+  storm, and only such a demand is `at_least`.
 - Proved: Each road that's read gets one list, which has all of its undersized and unassessed culverts,
   and counts only the rest as adequate. The greatest excess comes first, and a rank is one more than
   the number of culverts with a greater one. Roads are in the order of their worst culverts, and then
   of their names.
 - Checked as it runs: Each culvert's road is among those that were read.
 - Only tested: Which of the other three reasons a culvert with no storm gets, `percent_of_capacity`,
-  and that the list comes with a table for each of its gauges.
+  that other demands' JSON has no `at_least` field, and that the list comes with a table for each of its
+  gauges.
 
 **5. Loads**
 - Proved: Putting a reading into a day touches no other, and replaces a stored one only if the request
@@ -184,7 +229,16 @@ request into a calculation, and the result into its reply.
 - Checked as it runs: Each write looks its token up again once its body has arrived.
 - Only tested: That every route that writes does so.
 
+**9. Ratings**
+- Proved: For the same design and record, a culvert is adequate just if its `carries` storm is at least
+  as rare as its design's, and undersized just if its `fails_at` storm is no rarer.
+- Proved: A culvert is rated just if its gauge can measure its duration and two years count for that.
+  Its rating's fields are as "Reading a rating" says, and neither storm is rarer than the record supports.
+  No storm that's commoner than `carries` overflows it.
+- Only tested: Which reason an unrated culvert gets, that the routes rate each culvert on its own
+  gauge's record, and the order and pages of `GET /ratings`.
+
 Two tests compare the whole server with independent models. src/loads.tests draws sequences of loads,
 corrections and withdrawals, around New Year and the limit on missing readings, and after each compares
 the readings, years, maxima and storms that are served. test/full_size.py runs the built server on the
-longest file that it takes, and 1,000 culverts.
+longest file that it takes, and 1,000 culverts with their ratings.
