@@ -1,7 +1,11 @@
 # Notes
 
 ## Open questions
-None.
+1. Should a culvert that's quicker than its gauge's readings have a rating? The ticket that lists such
+   culverts doesn't mention ratings, but rule 9 needs a `fails_at` for each undersized one. So it's rated
+   if any one-reading storm overflows it. Since a rating ignores the design's return period, that
+   includes some that are still unassessed as `gauge_too_coarse`. Leaving them all unrated would take an
+   exception to rule 9.
 
 ## Rules that must always hold
 1. A year's heaviest burst is the exact sum of its readings, in tenths of a millimeter. It never
@@ -14,9 +18,9 @@ None.
    or assessment shows one.
 4. A culvert whose storm overflows it is always listed as undersized, whichever years that storm
    rests on. So is one whose storm is too rare for the record, if the rarest that the record supports
-   overflows it. The greatest known excess comes first. A culvert is adequate only if its own storm
-   rests on every usable year of its gauge, and its flow doesn't exceed its capacity. Any other is
-   listed as unassessed.
+   overflows it. For a culvert that's quicker than its gauge's readings, those storms last one reading.
+   The greatest known excess comes first. A culvert is adequate only if its own storm rests on every
+   usable year of its gauge, and its flow doesn't exceed its capacity. Any other is listed as unassessed.
 5. A file of readings is saved whole or not at all, and never changes a stored reading unless the
    technician asks for that. Estimates always follow the readings as they're stored now.
 6. Only a reviewer approves a report, never its author, and only while it matches the data. What was
@@ -26,6 +30,8 @@ None.
 8. No write is let in on a token that has been revoked or replaced, even if its request began before.
 9. A rating and an assessment never disagree. A culvert is adequate just if its `carries` storm is at
    least as rare as its design's, and undersized just if its `fails_at` storm is no rarer than that.
+10. A culvert that's quicker than its gauge's readings is never called adequate. If it's listed as
+    undersized, its flow is always marked `at_least`.
 
 ## Other rules
 - Days and years are in UTC, and a reading starts a whole number of intervals after midnight UTC.
@@ -46,16 +52,21 @@ None.
   `years_without_window`.
 - A T-year storm takes at least T years that count for its duration.
 - Years with equal maxima get consecutive ranks, with the earlier first.
-- A time of concentration is rounded down to whole readings. A culvert is unassessed if that time is
-  under one reading (`gauge_too_coarse`) or over a day (`longer_than_a_day`), or if its storm is
-  refused and it isn't known to fail (`record_too_short`). The limit of a day applies before rounding.
+- A time of concentration is rounded down to whole readings, or up to one if it's shorter. A culvert is
+  unassessed if that time is over a day before rounding (`longer_than_a_day`). Unless it's known to
+  fail, so is one whose time is under one reading (`gauge_too_coarse`), or else whose storm is refused
+  (`record_too_short`).
 - A culvert that's known to fail in a commoner storm than its own shows the demand of the record's
-  rarest storm, with `"at_least": true`, and is ranked by that excess. No other demand has that field.
+  rarest storm, with `"at_least": true`, and is ranked by that excess. So is one that's known to fail in
+  a one-reading storm that outlasts its time of concentration, with that storm's demand. Its rating's
+  `fails_at` is marked too. No other demand has that field.
 - A rating tries every whole return period from 2 to the number of years that count for the culvert's
-  duration, whatever its design's is. It carries none if a usable year has no whole window.
+  duration, whatever its design's is. It carries none if a usable year has no whole window, or if the
+  culvert is quicker than its gauge's readings.
 - A rating's overflow years are those whose maximum, spread over the full duration, overflows it.
-- A culvert is unrated as `gauge_too_coarse` or `longer_than_a_day` when it's unassessed for that, and
-  otherwise as `record_too_short` if under two years count.
+- A culvert is unrated as `longer_than_a_day` when it's unassessed for that, as `gauge_too_coarse` if
+  it's quicker than its gauge's readings and no one-reading storm overflows it, and otherwise as
+  `record_too_short` if under two years count.
 - A flow that equals a culvert's capacity doesn't overflow it.
 - Culverts are ranked by their excess flow in m³/s, across all of a list's roads, and equal excesses
   share a rank. Roads are in the order of their worst culverts, and then of their names, by code
