@@ -2,7 +2,8 @@ import keys
 import server/scenarios { Reply, TestClient, anonymous }
 import ./flow { Demand, Design }
 import ./scene {
-  Office, add_culvert, fifty_year_pipe, set_up_hourly, six_years, test_keys, with_server,
+  Office, add_culvert, fifty_year_pipe, quick_pipe, set_up_hourly, six_years, test_keys,
+  with_server,
 }
 
 with scenarios
@@ -51,7 +52,7 @@ test "each culvert is assessed by its own gauge, or listed with the reason that 
     dana = office.designer
     _ = scene.add_gauge(office.technician, "Unread", 60)
     for name in ["known", "quick", "rare", "elsewhere"] { add_culvert(dana, 1, name, "0.5") }
-    _ = dana.patch("/culverts/2", `{"design":{"concentration_minutes":30}}`)
+    _ = dana.patch("/culverts/2", `{"design":{"concentration_minutes":30,"capacity_m3s":1}}`)
     _ = dana.patch("/culverts/3", `{"design":{"return_period_years":50,"capacity_m3s":1}}`)
     _ = dana.patch("/culverts/4", `{"gauge_id":2}`)
 
@@ -290,6 +291,83 @@ test "a culvert can be known to fail on a part of the record" {
   })
 }
 
+// ## Culverts that are quicker than their gauge's readings
+
+const too_coarse: Str = `{"unassessed":"gauge_too_coarse"}`
+
+test "a quick culvert that one reading's storm overflows is undersized by at least that much" {
+  with_server(() => {
+    dana = set_up_hourly(six_years()).designer
+    demand = `{"storm":{"minutes":60,"return_period_years":4,"depth_mm":52.5,`
+      + `"intensity_mm_per_hour":52.5},"flow_m3s":2.625,"excess_m3s":0.125,`
+      + `"percent_of_capacity":105`
+    for minutes in [20, 1, 59] {
+      reply = assess_new(dana, "{minutes}", Design { ..quick_pipe, concentration_minutes: minutes })
+      expect reply.body == `{"undersized":` + demand + `,"at_least":true}}`
+    }
+
+    whole = assess_new(dana, "60", Design { ..quick_pipe, concentration_minutes: 60 })
+    expect whole.body == `{"undersized":` + demand + "}}"
+    expect dana.get("/gauges/1/storm?minutes=20&return_period_years=4").status() == 422
+  })
+}
+
+test "a quick culvert that carries one reading's storm is still unassessed" {
+  with_server(() => {
+    dana = set_up_hourly(six_years()).designer
+    expect assess_new(dana, "full", Design { ..quick_pipe, capacity_m3s: 2.625 }).body == too_coarse
+    expect assess_new(dana, "common", Design { ..quick_pipe, return_period_years: 3 }).body
+      == too_coarse
+
+    over = assess_new(dana, "over", Design { ..quick_pipe, capacity_m3s: 2.624 })
+    expect over.json_at("undersized.excess_m3s") == "0.001"
+    expect over.int_at("undersized.percent_of_capacity") == 101
+    expect over.json_at("undersized.at_least") == "true"
+  })
+}
+
+test "a quick culvert with a rare storm is tried against the record's rarest" {
+  with_server(() => {
+    dana = set_up_hourly(six_years()).designer
+    rare = Design { ..quick_pipe, return_period_years: 50 }
+    reply = assess_new(dana, "small", rare)
+    expect reply.int_at("undersized.storm.return_period_years") == 6
+    expect reply.json_at("undersized.storm.depth_mm") == "58.4"
+    expect reply.json_at("undersized.excess_m3s") == "0.420"
+    expect reply.json_at("undersized.at_least") == "true"
+
+    expect assess_new(dana, "full", Design { ..rare, capacity_m3s: 2.92 }).body == too_coarse
+  })
+}
+
+test "one year doesn't show that a quick culvert fails" {
+  with_server(() => {
+    dana = set_up_hourly(six_years().filter(line => line.starts_with("2016"))).designer
+    small = Design { ..quick_pipe, capacity_m3s: 1, return_period_years: 50 }
+    expect assess_new(dana, "km 4", small).body == too_coarse
+    expect rating_of(dana, 1) == "gauge_too_coarse"
+  })
+}
+
+test "at a daily gauge, a quick culvert is tried against a whole day's storm" {
+  with_server(() => {
+    office = scene.add_staff()
+    (tess, dana) = (office.technician, office.designer)
+    noons = six_years().filter(line => line.contains("T12:"))
+    expect scene.add_gauge(tess, "Mill Creek", 1440).status() == 201
+    expect scene.upload(tess, 1, noons.join("\n").replace("T12:", "T00:")).status() == 200
+    expect dana.post("/roads", `{"name":"Route 9"}`).status() == 201
+
+    wide = Design { ..quick_pipe, concentration_minutes: 600, drainage_area_ha: 864 }
+    expect assess_new(dana, "quick", wide).body
+      == `{"undersized":{"storm":{"minutes":1440,"return_period_years":4,"depth_mm":52.5,`
+        + `"intensity_mm_per_hour":2.2},"flow_m3s":2.625,"excess_m3s":0.125,`
+        + `"percent_of_capacity":105,"at_least":true}}`
+    slow = assess_new(dana, "slow", Design { ..wide, concentration_minutes: 1441 })
+    expect slow.text_at("unassessed") == "longer_than_a_day"
+  })
+}
+
 // ## Ratings
 
 fn describe(demand: Demand?) -> Text {
@@ -370,10 +448,34 @@ test "a culvert with no storm to try is unrated, and says why" {
     expect reply.status() == 200 and reply.body == `{"unrated":"record_too_short"}`
 
     expect scene.upload(office.technician, 1, six_years().join("\n")).status() == 200
-    expect dana.patch("/culverts/1", `{"design":{"concentration_minutes":59}}`).status() == 200
+    quick = `{"design":{"concentration_minutes":59,"capacity_m3s":2.92}}`
+    expect dana.patch("/culverts/1", quick).status() == 200
     expect rating_of(dana, 1) == "gauge_too_coarse"
     expect dana.patch("/culverts/1", `{"design":{"concentration_minutes":1441}}`).status() == 200
     expect rating_of(dana, 1) == "longer_than_a_day"
+  })
+}
+
+test "a quick culvert's rating says where it's known to fail, and never what it carries" {
+  with_server(() => {
+    dana = set_up_hourly(six_years()).designer
+
+    // The 3-year culvert is unassessed, and the others are undersized.
+    for years in [3, 4, 50] {
+      id = scene.add_design(dana, "{years}-year", Design {
+        ..quick_pipe,
+        return_period_years: years,
+      })
+
+      expect dana.get("/culverts/{id}/rating").body
+        == `{"rated":{"minutes":60,"years_of_record":6,"carries":null,`
+          + `"fails_at":{"storm":{"minutes":60,"return_period_years":4,"depth_mm":52.5,`
+          + `"intensity_mm_per_hour":52.5},`
+          + `"flow_m3s":2.625,"excess_m3s":0.125,"percent_of_capacity":105,"at_least":true},`
+          + `"overflow_years":[2016],"excluded_years":[],"years_without_window":[]}}`
+    }
+
+    expect checked_ratings(dana, "").items.size == 3
   })
 }
 

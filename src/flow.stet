@@ -58,7 +58,7 @@ pub data Demand {
   flow_m3s: Flow,
   excess_m3s: Flow,  // This is negative if there's capacity to spare.
   percent_of_capacity: Int,
-  at_least: Bool = false,  // This is true if the storm stands in for a rarer one.
+  at_least: Bool = false,  // This is true if the storm stands in for a rarer or shorter one.
 }
 
 // Writing `"at_least": false` would put older builds' reports out of date.
@@ -85,42 +85,47 @@ pub fn demand_of(design: Design, storm: Storm) -> Demand {
 
 pub type Obstacle = gauge_too_coarse | longer_than_a_day | record_too_short | gaps_too_frequent
 
-// Returns the reason that the gauge can't measure a storm of the culvert's duration, if there is
-// one.
-pub fn duration_obstacle(design: Design, record: History) -> Obstacle? {
-  if design.concentration_minutes < record.interval { return :gauge_too_coarse }
-  if design.concentration_minutes > minutes_per_day { return :longer_than_a_day }
-  none
+pub fn is_quicker_than_gauge(design: Design, record: History) -> Bool {
+  design.concentration_minutes < record.interval
 }
 
-// A longer window than the culvert's own would spread a burst out, and understate the flow. So the
-// time is rounded down to whole readings, and never up.
-pub fn width_for(design: Design, record: History) -> Width {
-  require duration_obstacle(design, record) is none
-
-  design.concentration_minutes / record.interval
+// A longer window than the culvert's own spreads a burst out, and understates the flow. So the time
+// is rounded down to whole readings, unless it's under one. Returns none if it's over a day.
+pub fn width_for(design: Design, record: History) -> Width? {
+  if design.concentration_minutes > minutes_per_day { return none }
+  max(design.concentration_minutes / record.interval, 1)
 }
 
 pub type Assessment = adequate(Demand) | undersized(Demand) | unassessed(Obstacle)
 pub Assessment is Json
 
-// The storm of this period that lasts for the culvert's duration, if its gauge can give one.
-pub spec fn storm_at(design: Design, record: History, period: ReturnPeriod) -> Storm? {
-  if not (record.interval <= design.concentration_minutes <= 24 * 60) { return none }
-
-  width = design.concentration_minutes / record.interval
-  storms.design_storm(record, width * record.interval, period)
+pub spec fn is_under_one_reading(design: Design, record: History) -> Bool {
+  design.concentration_minutes < record.interval
 }
 
-// The storm that a culvert has to carry.
+// The culvert's duration, in readings.
+pub spec fn readings_for(design: Design, record: History) -> Int {
+  if is_under_one_reading(design, record) { return 1 }
+
+  design.concentration_minutes / record.interval
+}
+
+// The storm of this period that lasts for the culvert's duration, if its gauge can give one.
+pub spec fn storm_at(design: Design, record: History, period: ReturnPeriod) -> Storm? {
+  if design.concentration_minutes > 24 * 60 { return none }
+
+  storms.design_storm(record, readings_for(design, record) * record.interval, period)
+}
+
+// The storm that a culvert has to carry, though that isn't enough if it's under one reading.
 spec fn storm_for(design: Design, record: History) -> Storm? {
   storm_at(design, record, design.return_period_years)
 }
 
 pub spec fn years_for(design: Design, record: History) -> Int {
-  if not (record.interval <= design.concentration_minutes <= 24 * 60) { return 0 }
+  if design.concentration_minutes > 24 * 60 { return 0 }
 
-  record.maxima(design.concentration_minutes / record.interval).size
+  record.maxima(readings_for(design, record)).size
 }
 
 pub proof fn rarer_overflows_too(
@@ -136,7 +141,7 @@ pub proof fn rarer_overflows_too(
   }
 
   if common <= rare and years_for(design, record) > 0 {
-    maxima = record.maxima(design.concentration_minutes / record.interval)
+    maxima = record.maxima(readings_for(design, record))
     frequency.rarer_is_no_lighter(maxima.map(maximum => maximum.burst.tenths), common, rare)
   }
 }
@@ -147,6 +152,7 @@ spec fn rests_on_every_usable_year(storm: Storm, record: History) -> Bool {
 
 pub fn assess(design: Design, record: History) -> Assessment {
   spec years = years_for(design, record)
+  spec is_quick = is_under_one_reading(design, record)
 
   // Rounding never passes a culvert that overflows, or fails one that doesn't.
   claim if result is :adequate(demand) { not overflows(design, demand.storm) }
@@ -154,6 +160,16 @@ pub fn assess(design: Design, record: History) -> Assessment {
 
   // A culvert never passes on a part of the record, since the rest may have been wetter.
   claim if result is :adequate(demand) { rests_on_every_usable_year(demand.storm, record) }
+
+  // One that's quicker than its gauge's readings never passes, and is marked if it fails.
+  claim if is_quick {
+    result is :unassessed(:gauge_too_coarse) or (result is :undersized(demand) and demand.at_least)
+  }
+
+  // Nobody sizes a replacement from a burst that was spread out, without being warned.
+  claim if result is :undersized(demand) and demand.storm.minutes > design.concentration_minutes {
+    demand.at_least
+  }
 
   // One that overflows is undersized, whichever years its storm rests on.
   claim if storm_for(design, record) is some(storm) and overflows(design, storm) {
@@ -173,7 +189,7 @@ pub fn assess(design: Design, record: History) -> Assessment {
 
   claim if result is :adequate(demand) | :undersized(demand) {
     design.concentration_minutes - record.interval < demand.storm.minutes
-      and demand.storm.minutes <= design.concentration_minutes
+      and demand.storm.minutes <= max(design.concentration_minutes, record.interval)
       and demand.storm.minutes % record.interval == 0
       and demand.storm.return_period_years == min(design.return_period_years, years)
       and storm_at(design, record, demand.storm.return_period_years) == demand.storm
@@ -185,7 +201,9 @@ pub fn assess(design: Design, record: History) -> Assessment {
     storm_for(design, record) == demand.storm and not demand.at_least
   }
 
-  claim if result is :undersized(demand) { demand.at_least == (design.return_period_years > years) }
+  claim if result is :undersized(demand) {
+    demand.at_least == (is_quick or design.return_period_years > years)
+  }
 
   // Gaps only stop a culvert from passing if they leave out a usable year.
   claim if result is :unassessed(:gaps_too_frequent) {
@@ -193,27 +211,36 @@ pub fn assess(design: Design, record: History) -> Assessment {
   }
 
   claim (result is :adequate(_) | :undersized(_) | :unassessed(:gaps_too_frequent))
-    == (design.return_period_years <= years
+    == ((not is_quick and design.return_period_years <= years)
       or (years >= 2
-        and storm_at(design, record, years) is some(storm)
+        and storm_at(design, record, min(design.return_period_years, years)) is some(storm)
         and overflows(design, storm)))
 
-  if duration_obstacle(design, record) is some(obstacle) { return :unassessed(obstacle) }
-  width = width_for(design, record)
+  width = width_for(design, record) else return :unassessed(:longer_than_a_day)
+  minutes = width * record.interval
+  if is_quicker_than_gauge(design, record) {
+    return assess_by_stand_in(design, record, minutes, :gauge_too_coarse)
+  }
 
-  storm = storms.design_storm(record, width * record.interval, design.return_period_years)
-    else return assess_beyond_record(design, record, width * record.interval)
+  storm = storms.design_storm(record, minutes, design.return_period_years)
+    else return assess_by_stand_in(design, record, minutes, :record_too_short)
   demand = demand_of(design, storm)
   if demand.excess_m3s > 0 { return :undersized(demand) }
   if not record.years_without_window(width).is_empty() { return :unassessed(:gaps_too_frequent) }
   :adequate(demand)
 }
 
-// The culvert's own storm can't be estimated, but it could be no lighter than the rarest that can.
-// So that one can fail the culvert, and can never pass it.
-fn assess_beyond_record(design: Design, record: History, minutes: Minutes) -> Assessment {
-  storm = storms.rarest_storm(record, minutes) else return :unassessed(:record_too_short)
+// The culvert's own storm is too rare or too short to estimate, but it's taken to be at least as
+// intense as a commoner or a longer one. So that one can fail the culvert, and can never pass it.
+fn assess_by_stand_in(
+  design: Design,
+  record: History,
+  minutes: Minutes,
+  obstacle: Obstacle,
+) -> Assessment {
+  storm = storms.rarest_storm(record, minutes, design.return_period_years)
+    else return :unassessed(obstacle)
   demand = demand_of(design, storm)
-  if demand.excess_m3s <= 0 { return :unassessed(:record_too_short) }
+  if demand.excess_m3s <= 0 { return :unassessed(obstacle) }
   :undersized(Demand { ..demand, at_least: true })
 }

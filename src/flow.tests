@@ -54,6 +54,25 @@ test "it takes two years to know that a culvert fails" {
   expect assess(small, History(60, record.years[..each(0, 1)])) is :unassessed(:record_too_short)
 }
 
+test "it takes two usable years to know that a quick culvert fails" {
+  period = each(2, 3, Int.max_value())
+  quick = Design {
+    ..pipe,
+    capacity_m3s: 0.999,
+    concentration_minutes: 1,
+    return_period_years: period,
+  }
+
+  record = two_years(60, [360])
+  expect assess(quick, record) is :undersized(demand)
+    and demand.storm.return_period_years == 2
+    and demand.at_least
+  expect assess(quick, History(60, record.years[..each(0, 1)])) is :unassessed(:gauge_too_coarse)
+
+  excluded = YearSummary { ..record.years[1], readings: 7883 }
+  expect assess(quick, History(60, [record.years[0], excluded])) is :unassessed(:gauge_too_coarse)
+}
+
 test "a year with no whole window stops a culvert from passing just if it's usable" {
   whole = two_years(60, [360, 400]).years
   year = each(1700, 2020, 2023, 9999)

@@ -27,7 +27,7 @@ spec fn is_supported(demand: Demand, design: Design, record: History) -> Bool {
   demand.storm.return_period_years <= flow.years_for(design, record)
     and storm_at(design, record, demand.storm.return_period_years) == demand.storm
     and demand.is_for(design)
-    and not demand.at_least
+    and demand.at_least == flow.is_under_one_reading(design, record)
 }
 
 spec fn is_as_rare(shown: Demand?, period: Int) -> Bool {
@@ -47,9 +47,11 @@ spec fn Rating.fails_by(self, period: Int) -> Bool {
 }
 
 pub fn rate(design: Design, record: History) -> Rating {
-  spec readings = design.concentration_minutes / record.interval
+  spec readings = flow.readings_for(design, record)
+  spec years = flow.years_for(design, record)
+  spec is_quick = flow.is_under_one_reading(design, record)
 
-  claim (result is :rated(_)) == (flow.years_for(design, record) >= 2)
+  claim (result is :rated(_)) == (years >= 2 and (not is_quick or result.fails_by(years)))
   claim if result is :rated(rated) {
     rated.minutes == readings * record.interval
       and rated.years_of_record == record.maxima(readings).size
@@ -61,6 +63,7 @@ pub fn rate(design: Design, record: History) -> Rating {
     is_supported(demand, design, record)
       and not overflows(design, demand.storm)
       and record.counts_every_usable_year(readings)
+      and not is_quick
   }
 
   claim if result is :rated(rated) and rated.fails_at is some(demand) {
@@ -73,7 +76,7 @@ pub fn rate(design: Design, record: History) -> Rating {
       if overflows(design, storm) {
         result.fails_by(tried)
       } else {
-        result.carries(tried) or not record.counts_every_usable_year(readings)
+        result.carries(tried) or is_quick or not record.counts_every_usable_year(readings)
       }
     }
   }
@@ -85,11 +88,12 @@ pub fn rate(design: Design, record: History) -> Rating {
         .map(maximum => maximum.year)
   }
 
-  if flow.duration_obstacle(design, record) is some(obstacle) { return :unrated(obstacle) }
-  width = flow.width_for(design, record)
+  width = flow.width_for(design, record) else return :unrated(:longer_than_a_day)
   minutes = width * record.interval
   maxima = record.maxima(width)
-  if maxima.size < 2 { return :unrated(:record_too_short) }
+
+  // A storm that outlasts the culvert understates its flow, so it can only show that it fails.
+  at_least = flow.is_quicker_than_gauge(design, record)
 
   var carries: Demand? = none, fails_at: Demand? = none
   for period in 2..maxima.size + 1 {
@@ -106,13 +110,16 @@ pub fn rate(design: Design, record: History) -> Rating {
     invariant fails_at is none or is_no_rarer(fails_at, period)
 
     storm = storms.design_storm(record, minutes, period) else panic("the record has enough years")
-    demand = flow.demand_of(design, storm)
+    demand = Demand { ..flow.demand_of(design, storm), at_least }
     if demand.excess_m3s <= 0 { carries = demand } else if fails_at is none { fails_at = demand }
   }
 
-  // Nothing passes on a part of the record, since the rest may have been wetter.
+  if at_least and fails_at is none { return :unrated(:gauge_too_coarse) }
+  if maxima.size < 2 { return :unrated(:record_too_short) }
+
+  // Nothing passes on a floor, or on a part of the record, since the rest may have been wetter.
   years_without_window = record.years_without_window(width)
-  if not years_without_window.is_empty() { carries = none }
+  if at_least or not years_without_window.is_empty() { carries = none }
 
   overflowing = maxima.filter(maximum => would_overflow(design, maximum, minutes))
   :rated(Rated {

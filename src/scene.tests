@@ -134,6 +134,13 @@ pub const fifty_year_pipe = Design {
   return_period_years: 50,
 }
 
+// It drains in a third of an hourly reading.
+pub const quick_pipe = Design {
+  ..fifty_year_pipe,
+  concentration_minutes: 20,
+  return_period_years: 4,
+}
+
 // Adds a culvert on road 1 and gauge 1, and returns its id.
 pub fn add_design(designer: TestClient, name: Str, design: Design) -> Int {
   body = json.object().put("road_id", 1).put("gauge_id", 1).put("name", name).put("design", design)

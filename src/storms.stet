@@ -35,12 +35,13 @@ pub fn design_storm(record: History, minutes: Minutes, period: ReturnPeriod) -> 
   }
 }
 
-// Returns the rarest storm that the record supports, or none if it's too short for any.
-pub fn rarest_storm(record: History, minutes: Minutes) -> Storm? {
+// Returns the rarest storm up to this period that the record supports, or none if it's too short
+// for any.
+pub fn rarest_storm(record: History, minutes: Minutes, up_to: ReturnPeriod) -> Storm? {
   require minutes % record.interval == 0
 
   years = record.maxima(minutes / record.interval).size
-  design_storm(record, minutes, try ReturnPeriod.of(years))
+  design_storm(record, minutes, try ReturnPeriod.of(min(up_to, years)))
 }
 
 pub data TableRow {

@@ -118,8 +118,12 @@ def model_maxima(minutes):
     return {year: run.tenths for year, run in model_runs(minutes).items()}
 
 
+def is_quick(design):
+    return design["concentration_minutes"] < 5
+
+
 def model_minutes(design):
-    return design["concentration_minutes"] // 5 * 5
+    return 5 if is_quick(design) else design["concentration_minutes"] // 5 * 5
 
 
 def model_storm(minutes, period):
@@ -139,11 +143,13 @@ def model_excess(design, tenths):
 def model_assessment(design):
     """Returns the verdict, with the excess or the reason that there's none."""
     minutes, period = model_minutes(design), design["return_period_years"]
-    if minutes == 0:
-        return "unassessed", "gauge_too_coarse"
     if design["concentration_minutes"] > 1440:
         return "unassessed", "longer_than_a_day"
     years = len(model_maxima(minutes))
+    if is_quick(design):
+        if years >= 2 and (least := model_excess(design, model_storm(5, min(period, years)))) > 0:
+            return "undersized", least
+        return "unassessed", "gauge_too_coarse"
     if period > years:
         if years >= 2 and (least := model_excess(design, model_storm(minutes, years))) > 0:
             return "undersized", least
@@ -157,7 +163,7 @@ def model_assessment(design):
 
 
 def model_rating(design):
-    _, reason = model_assessment(design)
+    _, reason = model_assessment({**design, "return_period_years": math.inf})
     if reason in ("gauge_too_coarse", "longer_than_a_day"):
         return {"unrated": reason}
     minutes = model_minutes(design)
@@ -167,6 +173,8 @@ def model_rating(design):
     demands = [model_demand(design, period) for period in range(2, len(maxima) + 1)]
     carried = [demand for demand in demands if demand["excess_m3s"] <= 0]
     failed = [demand for demand in demands if demand["excess_m3s"] > 0]
+    if is_quick(design):
+        carried, failed = [], [{**demand, "at_least": True} for demand in failed]
     left_out = [year for year in YEARS if is_usable(year) and year not in maxima]
     return {
         "rated": {
@@ -298,6 +306,11 @@ def check_report(designer, reviewer):
     assert ("unassessed", "record_too_short") in too_rare
     assert any(verdict == "undersized" for verdict, _ in too_rare)
 
+    # Some culverts drain in under a reading. Some of those overflow in its storm, and some don't.
+    quick = [model_assessment(c["design"]) for c in culverts if is_quick(c["design"])]
+    assert ("unassessed", "gauge_too_coarse") in quick
+    assert any(verdict == "undersized" for verdict, _ in quick)
+
     call(designer, "/reports", {}, 201)
     call(reviewer, "/reports/1/review", {"decision": "approve"})
     report = call(designer, "/reports/1")
@@ -320,7 +333,7 @@ def check_report(designer, reviewer):
             design, demand = row["culvert"]["design"], row["demand"]
             period, years = design["return_period_years"], len(model_maxima(model_minutes(design)))
             shown = demand["storm"]["return_period_years"], demand.get("at_least", "absent")
-            assert shown == ((years, True) if period > years else (period, "absent"))
+            assert shown == (min(period, years), True if period > years or is_quick(design) else "absent")
 
     check_ranking(report["findings"]["roads"])
     check_ratings(reviewer, culverts)
