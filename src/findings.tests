@@ -368,6 +368,44 @@ test "at a daily gauge, a quick culvert is tried against a whole day's storm" {
   })
 }
 
+test "quick culverts are ranked among the others, in the list and in a new report" {
+  with_server(() => {
+    dana = set_up_hourly(six_years()).designer
+    _ = scene.add_design(dana, "quick", quick_pipe)
+    _ = scene.add_design(dana, "60 minutes", Design { ..quick_pipe, concentration_minutes: 60 })
+    _ = scene.add_design(dana, "50-year", Design { ..quick_pipe, return_period_years: 50 })
+    _ = scene.add_design(dana, "2.624", Design { ..quick_pipe, capacity_m3s: 2.624 })
+    _ = scene.add_design(dana, "2.625", Design { ..quick_pipe, capacity_m3s: 2.625 })
+
+    reply = dana.get("/undersized?road_id=1")
+    expect listed(reply) == [
+      "Route 9: #1 50-year 0.420",
+      "Route 9: #2 quick 0.125",
+      "Route 9: #2 60 minutes 0.125",
+      "Route 9: #4 2.624 0.001",
+    ]
+    list = json.decode<Findings>(reply.body).roads[0]
+    expect list.undersized.map(row => row.demand.at_least) == [true, true, false, true]
+    expect list.unassessed.map(row => "{row.culvert.name} {row.reason}")
+      == ["2.625 gauge_too_coarse"]
+    expect list.adequate_count == 0
+
+    expect dana.post("/reports", `{"road_id":1}`).status() == 201
+    expect dana.get("/reports/1").json_at("findings") == reply.body
+  })
+}
+
+test "a quick culvert counts toward its road's place" {
+  with_server(() => {
+    dana = scene.set_up_office().designer
+    add_culvert(dana, 1, "slow", "0.6")
+    add_culvert(dana, 2, "quick", "0.5")
+    expect dana.patch("/culverts/2", `{"design":{"concentration_minutes":1439}}`).status() == 200
+    expect listed(dana.get("/undersized"))
+      == ["Valley Road: #1 quick 0.500", "Route 9: #2 slow 0.400"]
+  })
+}
+
 // ## Ratings
 
 fn describe(demand: Demand?) -> Text {

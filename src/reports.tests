@@ -159,10 +159,12 @@ test "a report keeps its known failure after a correction takes that away" {
   })
 }
 
+const six_year_rows: Sql = embed "reports_six_years.sql"
 const short_record_rows: Sql = embed "reports_short_record.sql"
 
 test "an older build's report is out of date if it has a known failure, and otherwise current" {
-  test_db.run(service.main, database.Migrations.steps[..12], inserts: [short_record_rows], () => {
+  inserts = [six_year_rows, short_record_rows]
+  test_db.run(service.main, database.Migrations.steps[..12], inserts: inserts, () => {
     rex = scene.add_account("rex", :reviewer)
     assessment = rex.get("/culverts/1/assessment")
     expect assessment.json_at("undersized.excess_m3s") == "0.420"
@@ -171,6 +173,26 @@ test "an older build's report is out of date if it has a known failure, and othe
 
     outdated = rex.get("/reports/1")
     expect outdated.text_at("findings.roads.0.unassessed.0.reason") == "record_too_short"
+    expect outdated.json_at("is_current") == "false"
+    expect decide(rex, :approve).text_at("code") == "out_of_date"
+
+    expect rex.get("/reports/2").json_at("is_current") == "true"
+    expect rex.post("/reports/2/review", `{"decision":"approve"}`).text_at("status") == "approved"
+  })
+}
+
+const coarse_gauge_rows: Sql = embed "reports_coarse_gauge.sql"
+
+test "an older build's report is out of date just if one of its quick culverts is known to fail" {
+  inserts = [six_year_rows, coarse_gauge_rows]
+  test_db.run(service.main, database.Migrations.steps[..12], inserts: inserts, () => {
+    rex = scene.add_account("rex", :reviewer)
+    assessment = rex.get("/culverts/1/assessment")
+    expect assessment.json_at("undersized.excess_m3s") == "0.125"
+    expect assessment.json_at("undersized.at_least") == "true"
+
+    outdated = rex.get("/reports/1")
+    expect outdated.text_at("findings.roads.0.unassessed.0.reason") == "gauge_too_coarse"
     expect outdated.json_at("is_current") == "false"
     expect decide(rex, :approve).text_at("code") == "out_of_date"
 
