@@ -50,7 +50,7 @@ readings.
 A report from a build without `gaps_too_frequent` keeps its findings. If it counts a culvert as adequate
 that now has that reason, it isn't current, and can't be approved. One that was already approved stays
 approved, so look again at those whose `is_current` is false. The same goes for a report from a build
-without `at_least`, if it lists a culvert as `record_too_short` that's now known to fail.
+that listed a culvert as `record_too_short` or `gauge_too_coarse`, if that one is now known to fail.
 
 ## Routes
 Anyone with a token may read everything. Each write takes exactly one role.
@@ -123,6 +123,16 @@ excess among all the others. Otherwise it's unassessed as `record_too_short`, an
 **An `at_least` flow is a floor.** The culvert may deserve a worse rank, and a replacement can't be sized
 from it.
 
+### Culverts that are quicker than their gauge
+If a culvert's time of concentration is under one reading, it's tried against the storm that lasts one
+reading, with the flow worked out over that whole reading. The storm has the culvert's own return period,
+or n years if that's less, and n has to be at least 2. If it overflows the culvert, that's undersized
+with `"at_least": true`, and ranked by that excess among all the others. Otherwise it's unassessed as
+`gauge_too_coarse`.
+
+This takes a shorter burst to be at least as intense, which the gauge can't show. **The true flow may be
+several times the one shown.** It takes a finer gauge to pass such a culvert, or to size its replacement.
+
 ### Reading a rating
 A rating tries a culvert against the storm of every whole return period from 2 to n. This one's capacity
 is 2.5 m³/s. It carries the 3-year storm, and overflows in the 4-year one:
@@ -147,9 +157,13 @@ is 2.5 m³/s. It carries the 3-year storm, and overflows in the 4-year one:
 - `excluded_years` and `years_without_window` weren't tried, so a flood in one of those won't be listed.
 
 So this culvert is adequate if it's designed for 2 or 3 years, and undersized for 4 or more. If there's
-no storm to try, the reply is `{"unrated": reason}`, with `gauge_too_coarse`, `longer_than_a_day` or, for n
-under 2, `record_too_short`. Ratings follow the readings and designs as they're stored now, and aren't
-in the list or in reports.
+no storm to try, the reply is `{"unrated": reason}`, with `longer_than_a_day` or, for n under 2,
+`record_too_short`. Ratings follow the readings and designs as they're stored now, and aren't in the list
+or in reports.
+
+A culvert that's quicker than its gauge is rated only if a one-reading storm overflows it, and is otherwise
+unrated as `gauge_too_coarse`. Its `minutes` is one reading, its `carries` is null, and its `fails_at` has
+`"at_least": true`. It may also fail in commoner storms, and have flooded in more years than are listed.
 
 ## What's proved, and what's only tested
 The numbers are those of the rules in NOTES.md. The proofs are of calls that return. They don't see
@@ -187,10 +201,10 @@ request into a calculation, and the result into its reply.
 - Proved: Each culvert that's read is assessed once, on the record that's read for its own gauge. If
   that record gives its storm, it's undersized just if the storm's unrounded flow exceeds its capacity,
   whichever years the storm rests on. If it doesn't, the culvert is adequate if every usable year gave
-  that storm a maximum, and `gaps_too_frequent` if not.
-- Proved: If the record can't give its storm, it's undersized just if a storm that the record does give
-  for its duration overflows it, and otherwise unassessed. Its demand is then that of the record's rarest
-  storm, and only such a demand is `at_least`.
+  that storm a maximum, and `gaps_too_frequent` if not. Rule 10 covers one that's quicker than its gauge.
+- Proved: If its storm is too rare for the record, it's undersized just if a storm that the record does
+  give for its duration overflows it, and otherwise unassessed. Its demand is then that of the record's
+  rarest storm. An assessment is `at_least` just in that case and rule 10's.
 - Proved: Each road that's read gets one list, which has all of its undersized and unassessed culverts,
   and counts only the rest as adequate. The greatest excess comes first, and a rank is one more than
   the number of culverts with a greater one. Roads are in the order of their worst culverts, and then
@@ -232,11 +246,19 @@ request into a calculation, and the result into its reply.
 **9. Ratings**
 - Proved: For the same design and record, a culvert is adequate just if its `carries` storm is at least
   as rare as its design's, and undersized just if its `fails_at` storm is no rarer.
-- Proved: A culvert is rated just if its gauge can measure its duration and two years count for that.
-  Its rating's fields are as "Reading a rating" says, and neither storm is rarer than the record supports.
-  No storm that's commoner than `carries` overflows it.
+- Proved: A culvert is rated just if its time of concentration is a day at most, two years count for its
+  duration and, if it's quicker than its gauge, a one-reading storm overflows it. Its rating's fields are
+  as "Reading a rating" says, and neither storm is rarer than the record supports. No storm that's
+  commoner than `carries` overflows it.
 - Only tested: Which reason an unrated culvert gets, that the routes rate each culvert on its own
   gauge's record, and the order and pages of `GET /ratings`.
+
+**10. Culverts that are quicker than their gauge**
+- Proved: Such a culvert is never adequate. It's undersized just if the one-reading storm of its own
+  return period overflows it, or the record's rarest if its own is too rare. Its demand is then that
+  storm's, and is `at_least`. Otherwise it's `gauge_too_coarse`.
+- Only tested: That the mark reaches the JSON.
+- Assumed: That a shorter burst is at least as intense.
 
 Two tests compare the whole server with independent models. src/loads.tests draws sequences of loads,
 corrections and withdrawals, around New Year and the limit on missing readings, and after each compares
