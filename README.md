@@ -166,9 +166,14 @@ unrated as `gauge_too_coarse`. Its `minutes` is one reading, its `carries` is nu
 `"at_least": true`. It may also fail in commoner storms, and have flooded in more years than are listed.
 
 ## What's proved, and what's only tested
-The numbers are those of the rules in NOTES.md. The proofs are of calls that return. They don't see
-into SQL, so which rows a query finds or saves is only tested. So is the way that a route turns its
-request into a calculation, and the result into its reply.
+The numbers are those of the rules in NOTES.md. A proof says that an answer is right, and not that a
+request will get one. These are only tested, for every rule:
+- Which rows the SQL finds, saves or locks. Below, "read" means read from the database.
+- How a route turns its request into a calculation, and the result into JSON, `at_least` included.
+- A storm's `intensity_mm_per_hour` and a flow's `percent_of_capacity`, wherever they're shown.
+
+A year's *summary* is its count of readings and its heaviest burst for each duration. It's saved beside
+the readings, and all estimates are made from it.
 
 **1. Bursts**
 - Proved: The days that are read for a year are laid out with each reading at its own time, and a gap
@@ -181,8 +186,8 @@ request into a calculation, and the result into its reply.
   it back, ranking and showing the years' bursts, and working them out again on an upgrade.
 
 **2. Excluded years**
-- Proved: A summary counts just its own year's readings, and a year is usable just if it has 90% of
-  them. A record has each year once, from the first summary that was read to the last, and a year
+- Proved: A summary counts just its own year's readings, and a year is usable just if it has at least
+  90% of them. A record has each year once, from the first summary that was read to the last, and a year
   with no summary is empty. For any duration, each year is in exactly one list: the excluded years if
   it isn't usable, or else `years_without_window` if it has no burst of that duration, or else the
   maxima.
@@ -192,45 +197,50 @@ request into a calculation, and the result into its reply.
 - Proved: A T-year storm is estimated just if at least T usable years have a window of that length.
   Its depth is what step 2 of the method gives, rounded up, from one maximum for each of those years.
   It lies between the least and the greatest of them, at most (n + 1) / T of the n years exceeded it,
-  and a rarer storm is never lighter. Each row of a table has that storm for each period that the
-  record supports, and refuses the others.
-- Only tested: Which durations a table has, a storm's intensity, and the return period that's shown
+  and a rarer storm is never lighter. Each row of a table has that storm for each of the table's return
+  periods that the record supports, and refuses the others.
+- Only tested: Which durations and return periods a table has, and the return period that's shown
   beside a year's maximum.
 
 **4. The list**
-- Proved: Each culvert that's read is assessed once, on the record that's read for its own gauge. If
-  that record gives its storm, it's undersized just if the storm's unrounded flow exceeds its capacity,
-  whichever years the storm rests on. If it doesn't, the culvert is adequate if every usable year gave
-  that storm a maximum, and `gaps_too_frequent` if not. Rule 10 covers one that's quicker than its gauge.
+- Proved: The list assesses each culvert that's read once, on the record that's read for its own gauge.
+  Rule 10 covers one that's quicker than its gauge, and the next two points cover the others.
+- Proved: If the record gives a culvert's storm, it's undersized just if that storm's unrounded flow
+  exceeds its capacity, whichever years the storm rests on. One that carries the flow is adequate if
+  every usable year gave the storm a maximum, and `gaps_too_frequent` if not.
 - Proved: If its storm is too rare for the record, it's undersized just if a storm that the record does
-  give for its duration overflows it, and otherwise unassessed. Its demand is then that of the record's
-  rarest storm. An assessment is `at_least` just in that case and rule 10's.
+  give for its duration overflows it, and otherwise unassessed. An undersized one shows the flow of the
+  record's rarest storm, marked `at_least`. No other assessment has that mark, except under rule 10.
 - Proved: Each road that's read gets one list, which has all of its undersized and unassessed culverts,
   and counts only the rest as adequate. The greatest excess comes first, and a rank is one more than
   the number of culverts with a greater one. Roads are in the order of their worst culverts, and then
   of their names.
 - Checked as it runs: Each culvert's road is among those that were read.
-- Only tested: Which of the other three reasons a culvert with no storm gets, `percent_of_capacity`,
-  that other demands' JSON has no `at_least` field, and that the list comes with a table for each of its
-  gauges.
+- Only tested: That `longer_than_a_day` and `record_too_short` go to the right unassessed culverts, that
+  `GET /culverts/:id/assessment` uses the culvert's own gauge, and that the list comes with a table for
+  each of its gauges.
 
 **5. Loads**
-- Proved: Putting a reading into a day touches no other, and replaces a stored one only if the request
-  asked for that. It's refused just if it would replace one otherwise, and then no day is saved. A load
-  reads and saves days only after asking for their gauge's lock. One that succeeds has summarized again,
-  after saving its days, each year with a window that can reach one of them. No other code may ask for
-  the technician's right to write readings or summaries.
-- Only tested: That a load starts from the stored days and saves each one that it changed, and that
-  days and summaries are saved together, through races, crashes and lost replies. Also that a long load
-  isn't refused because another gauge is being loaded, and doesn't hold up reads.
+- Proved: A new reading touches no other in its day. It changes a stored one only if the request asked
+  for that. If the request didn't, it's refused just if a different one is stored, and no day is saved
+  after a refusal.
+- Proved: A load asks for its gauge's lock before it reads or saves days. One that succeeds has saved
+  days, and then asked for a new summary of each year with a window that can reach one of them.
+- Proved: Only the code that saves a load's days can write readings or summaries as a technician. That
+  doesn't cover the upgrade, which writes summaries as the server starts.
+- Only tested: That a load starts from the stored days and saves each one that it changed, that the lock
+  keeps other loads out, and that a file's days and summaries are saved together or not at all, through
+  races, crashes and lost replies. Also that a long load isn't refused because another gauge is being
+  loaded, and doesn't hold up reads.
 
 **6. Reports**
-- Proved: The review route approves only after a check that a report is current has passed. No other
-  code may ask for the reviewer's right to write reports, and only the route that adds one for the
-  designer's.
+- Proved: A request to approve is saved only after a check that a report is current has passed. Only
+  the review route can write reports as a reviewer, and only `POST /reports` as a designer.
 - Checked as it runs: The database refuses to change or delete a report's findings, or to record a
   second review, the author's or a non-reviewer's.
-- Only tested: That check itself, that it's of the report being approved, and each route's role.
+- Only tested: The check that a report is current, that it's of the report being approved, that the saved
+  status is the one that the reviewer chose, and each route's role.
+- Known gap: That check misses a change that's made while the approval is running (bug 1 in REVIEWS.md).
 
 **7. Longer durations**
 - Proved: Whatever a year's readings are, its summary never has a lighter burst for a longer duration.
@@ -255,10 +265,10 @@ request into a calculation, and the result into its reply.
 
 **10. Culverts that are quicker than their gauge**
 - Proved: Such a culvert is never adequate. It's undersized just if the one-reading storm of its own
-  return period overflows it, or the record's rarest if its own is too rare. Its demand is then that
-  storm's, and is `at_least`. Otherwise it's `gauge_too_coarse`.
-- Only tested: That the mark reaches the JSON.
-- Assumed: That a shorter burst is at least as intense.
+  return period overflows it, or the record's rarest if its own is too rare. It then shows that
+  storm's flow, marked `at_least`. Otherwise it's `gauge_too_coarse`.
+- Assumed: That a shorter burst is at least as intense. If the rain came at both ends of a reading, that
+  can be false, and the true flow can be less than the `at_least` one.
 
 Two tests compare the whole server with independent models. src/loads.tests draws sequences of loads,
 corrections and withdrawals, around New Year and the limit on missing readings, and after each compares
