@@ -76,3 +76,67 @@ Each of these follows the written rules, but could hurt a user.
 11. **Should a last year of only empty depths be listed?** With 2020 like that, the table has no excluded year.
 12. **Is a report's limit high enough?** It depends on the names. 100,000 failing culverts fit with names of
     30 letters, and get 500 with 60. So do 60,000 with names of nearly 100 Chinese characters.
+
+## 2027-01-08, at 8965d43
+This looked where the review above didn't, and found two more bugs. The code is the same, so that review's
+three are still open. The cases use its gauge and culvert unless they say otherwise.
+
+### What was tried
+All of it was against built servers, on Postgres.
+- Upgrades from 577a777, 4da409c, 3869995 and 6bffe4e, each with gappy records at four intervals and 60
+  pending reports. The first was killed partway, and finished by two servers at once. Years, maxima and
+  tables matched a fresh load, but for bug 2. Each report kept its findings, and could be approved just if
+  they still matched.
+- Two servers on one database: 12,000 culverts from 16 to 100 callers at once, every page of them and of
+  their ratings, and racing patches. A server frozen in mid-load, and one whose connections were cut.
+- A database with another time zone, date style and default isolation.
+- Uploads cut short, files joined or compressed, odd comments and cursors, and one idempotency key on
+  different gauges, routes and bodies.
+- Up to 1,000 gauges with 30 years of 1-minute readings, and reading and approving reports near the size
+  limit. Those gauges' summaries and culverts were inserted by SQL.
+- README.md's example, as it's written.
+
+A key's expiry after a day wasn't tried.
+
+### Bugs, worst first
+1. **A slow report for all roads can't be saved or approved while others keep writing.**
+   - Input: 300 gauges, each with 30 whole years of 1-minute readings, and a road with 20 culverts. (One
+     gauge was loaded, and its `gauge_year` rows were copied.) Send `POST /reports` with `{}` while one
+     other client does either of these:
+     - It patches a culvert's capacity, saves that road's report, has it approved, waits 2 s, and repeats.
+     - It adds a culvert each second. Each of those requests, and the report's, has its own `Idempotency-Key`.
+   - Right answer: 201 in a few seconds. It takes 2.6 s on a quiet server, and 6,000 culverts are far under
+     README.md's limit of about 100,000.
+   - What happened: 503 "it can't be done now". With the first client that was 6 tries of 6, each after
+     about 26 s. With the second it was 5 of 6, after 10 to 13 s. Approving a current report for all roads
+     also got 503 after 25 s, on its one try, while the first client ran without its patches. The other
+     client's requests all succeeded. With 100 gauges, where a report takes under 1 s, each was saved.
+2. **A load that's retried after an upgrade runs again, and can undo a later correction.**
+   - Input: On a build from before 84d8016 (577a777 and 4148b9e were tried), load
+     `2016-06-01T12:00:00Z,6` with `?replace=true` and `Idempotency-Key: fix-1`. Correct it back to 60.
+     Start today's build on that database, and repeat the first request.
+   - Right answer: Its first reply, with 60.0 still stored, as either build gives by itself. README.md says
+     that a write that's repeated under the same key within a day "gets its first reply", and its section
+     on upgrading makes no exception.
+   - What happened: The reply looked the same, but the reading became 6.0, and the culvert went from
+     undersized to adequate at 85%. Only the message of 84d8016 says that such keys don't carry over.
+     Upgrades from that build or a later one aren't affected.
+
+### For the owner to decide
+Each of these follows the written rules, but could hurt a user.
+1. **Should a year with no rain at all count?** Load 0 for all of 2021, as a blocked gauge would record. The
+   year is usable, a 7-year storm is now given, and the culvert turns adequate, with no warning.
+2. **Should a file whose last line has no line break be taken?** Cut the file off after the 6 of 2016's 60,
+   and load it with `?replace=true`. It gets 200, stores 6.0, and the culvert turns adequate. A cut just
+   after the comma withdraws the reading. An upload that's shorter than it declares is rightly refused.
+3. **Should a note be able to swallow a reading?** In an extra column, put a ditto mark (`"`) on the lines
+   for 11:00 and 12:00 on June 1, 2016. CSV takes that for one quoted cell, so 52,607 of the 52,608 lines
+   are loaded, the 60 mm is a gap, and the culvert is adequate.
+4. **Should the limit on a reading depend on its interval?** 999.9, which some loggers write for "missing",
+   is taken as an hour's rain. One in 2017 makes the 4-year storm 295.0 mm, up from 52.5.
+5. **Should a gauge be able to keep local hours?** A daily gauge that's read at 09:00 UTC, or at midnight at
+   -05:00, gets 400. So does an hourly one at +05:30. Their times have to be shifted to load them.
+6. **Should changing ADMIN_TOKEN end the first account's other token?** One from `POST /accounts/1/token`
+   still added an admin after a restart with a new ADMIN_TOKEN. `GET /accounts` doesn't show who has a token.
+7. **Should names that look alike be one name?** `Route 9` can be three roads: with a space, with two, and
+   with a no-break space. A lone zero-width space is a name too.
