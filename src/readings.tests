@@ -1,6 +1,7 @@
 import keys
 import tasks
 import server/scenarios { TestClient }
+import ./flow { Design }
 import ./scene { test_keys, upload, with_server }
 
 with scenarios
@@ -104,5 +105,42 @@ test "a load that's repeated under its key doesn't undo a later correction" {
 
     expect upload(tess.with_header("idempotency-key", " "), 1, line).text_at("code") == "odd_key"
     expect depths(tess) == "2.0 null null null"
+  })
+}
+
+// The six years, with these notes at 11:00 and 12:00 on June 1, 2016. The first is on line 12421.
+fn file_with_notes(at_eleven: Str, at_noon: Str, ending: Str) -> Text {
+  notes = Map.of_pairs([("2016-06-01T11", at_eleven), ("2016-06-01T12", at_noon)])
+  lines = scene.six_years().map(line => "{line},{notes.get(line.first_bytes(13)) else ""}")
+  "starts_at,depth_mm,note{ending}{lines.join(ending)}"
+}
+
+test "a note can't swallow a reading, or take two lines" {
+  ending = each("\n", "\r\n")
+  file = each(
+    file_with_notes(`"`, `"`, ending),
+    file_with_notes("\"funnel{ending}blocked\"", "", ending),
+  )
+  with_server(() => {
+    tess = scene.add_account("tess", :technician)
+    expect scene.add_gauge(tess, "Mill Creek", 60).status() == 201
+    reply = tess.post("/gauges/1/readings", file, :text)
+    expect reply.status() == 400 and reply.text_at("error").starts_with("Line 12421 ")
+    expect tess.get("/gauges/1/years").body == `{"usable":[],"excluded":[]}`
+  })
+}
+
+test "a quoted note of one line loses no reading" {
+  ending = each("\n", "\r\n")
+  file = file_with_notes(`"8"" funnel, cleared"`, "", ending) + each("", ending)
+  with_server(() => {
+    office = scene.add_staff()
+    (tess, dana) = (office.technician, office.designer)
+    expect scene.add_gauge(tess, "Mill Creek", 60).status() == 201
+    expect tess.post("/gauges/1/readings", file, :text).int_at("added") == 52_608
+
+    expect dana.post("/roads", `{"name":"Route 9"}`).status() == 201
+    _ = scene.add_design(dana, "km 4", Design { ..scene.fifty_year_pipe, return_period_years: 4 })
+    expect dana.get("/culverts/1/assessment").json_at("undersized.excess_m3s") == "0.125"
   })
 }
