@@ -86,3 +86,51 @@ test "a reading keeps its time and its depth, in any year and time zone" (
   expect parse("starts_at,depth_mm\n{line}", interval, day.start_of_day() + 24h)
     == [Reading { day, slot, tenths }]
 }
+
+// ## Notes
+
+table Mark | text: Str {
+  quote    | "\""
+  word     | "funnel"
+  comma    | ","
+  lf       | "\n"
+  cr_lf    | "\r\n"
+  cr       | "\r"
+}
+
+type Note = List<Mark> where it.size <= 3
+type Notes = List<Note> where 2 <= it.size <= 5
+
+fn spelled(note: Note) -> Text { note.map(mark => mark.text).join("") }
+
+// The first cell names the notes' column, and each of the others goes beside a reading.
+fn file_with(cells: [Text], is_first_column: Bool, ending: Str) -> Text {
+  lines = List.filled_by(cells.size, at => {
+    rest = if at == 0 { "starts_at,depth_mm" } else { "1969-06-01T0{at}:00:00Z,1" }
+    if is_first_column { "{cells[at]},{rest}" } else { "{rest},{cells[at]}" }
+  })
+
+  lines.join(ending)
+}
+
+test "a file that's accepted gives a reading for each line, whatever its notes are" (notes: Notes) {
+  file = file_with(notes.map(note => spelled(note)), each(false, true), each("\n", "\r\n", "\n\n"))
+  readings = parse(file, 60, Moment.epoch()) catch error.Error { status: 400, .. } { return }
+  lines = file.replace("\r", "\n").lines().count(line => not line.is_empty())
+  expect readings.size == lines - 1
+}
+
+test "quoted notes are refused just if one has a line break, and the first is named" (
+  notes: Notes,
+) {
+  cells = notes.map(note => "\"{spelled(note).replace(`"`, `""`)}\"")
+  file = each("", "\u{feff}") + file_with(cells, each(false, true), each("\n", "\r\n"))
+  broken = notes.find_where(note => note.any(mark => mark is :lf | :cr_lf | :cr))
+  readings = parse(file, 60, Moment.epoch()) catch e {
+    expect broken is some(at)
+      and "{e.status} {e.public_message()}".starts_with("400 Line {at + 1} ")
+    return
+  }
+
+  expect broken is none and readings.size == notes.size - 1
+}
