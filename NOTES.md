@@ -32,6 +32,8 @@
    least as rare as its design's, and undersized just if its `fails_at` storm is no rarer than that.
 10. A culvert that's quicker than its gauge's readings is never called adequate. If it's listed as
     undersized, its flow is always marked `at_least`.
+11. If a file is accepted, every line after its header that isn't blank is counted as added, replaced
+    or unchanged.
 
 ## Other rules
 - Days and years are in UTC, and a reading starts a whole number of intervals after midnight UTC.

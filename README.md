@@ -79,8 +79,11 @@ Anyone with a token may read everything. Each write takes exactly one role.
 
 A file has the columns `starts_at`, an RFC 3339 time at which the reading's interval *starts*, and
 `depth_mm`, with one decimal place at most. A dry interval needs a 0, because one that's absent or has
-an empty depth is a gap. An error is JSON with an `error`, and often a `code` or a `field`.
-`GET /healthz` needs no token.
+an empty depth is a gap. Other columns are ignored. A cell may be quoted, but **no cell may have a line
+break** (LF or CR), even in a note or the header. Such a file gets 400, which names the line where the first
+such cell starts. A lone ditto mark (`"`) starts one.
+
+An error is JSON with an `error`, and often a `code` or a `field`. `GET /healthz` needs no token.
 
 A write that's repeated under the same `Idempotency-Key` header within a day gets its first reply, except
 that a token is always new. A report can list about 100,000 undersized or unassessed culverts before it
@@ -269,6 +272,10 @@ the readings, and all estimates are made from it.
   storm's flow, marked `at_least`. Otherwise it's `gauge_too_coarse`.
 - Assumed: That a shorter burst is at least as intense. If the rain came at both ends of a reading, that
   can be false, and the true flow can be less than the `at_least` one.
+
+**11. A file's lines**
+- Only tested: That each line of an accepted file gives a reading, whatever its notes are, and that each
+  reading is counted.
 
 Two tests compare the whole server with independent models. src/loads.tests draws sequences of loads,
 corrections and withdrawals, around New Year and the limit on missing readings, and after each compares

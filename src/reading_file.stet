@@ -7,6 +7,8 @@ import ./units { Interval, Millimeters, Tenths }
 // This limits one request's work. It's ten years of 5-minute readings, or two of 1-minute ones.
 const max_span = 1_100_000
 
+const max_columns = 1000
+
 // Anything earlier is taken for a slip of the keyboard.
 const first_year = 1700
 
@@ -25,6 +27,7 @@ pub fn Reading.starts_at(self, interval: Interval) -> Moment {
 // Returns the file's readings in order of time. One bad line fails the whole file.
 pub fn parse(file: [u8], interval: Interval, now: Moment) -> List<Reading> {
   text = file.utf8() else fail error.bad_request("The file isn't UTF-8 text.")
+  check_cells_end_on_their_lines(text)
   var readings = parse_lines(text, interval, now) catch failure {
     match failure {
       csv.ParseError(e) => fail e.error()
@@ -51,8 +54,31 @@ pub fn parse(file: [u8], interval: Interval, now: Moment) -> List<Reading> {
   readings
 }
 
+// CSV takes all that's between two ditto marks for one cell, readings included, and nobody can tell
+// that from a note of two lines.
+fn check_cells_end_on_their_lines(text: Str) {
+  var number = 1
+  for line in text.split('\n') {
+    if ends_inside_cell(line.cut('\r').0) {
+      fail error.bad_request(
+        "Line {number} opens a quote and doesn't close it. A cell can't have a line break."
+      )
+    }
+
+    number += 1
+  }
+}
+
+// A line's other faults are left for `parse_lines`.
+fn ends_inside_cell(line: Str) -> Bool {
+  if line.count(`"`) % 2 == 0 { return false }
+
+  _ = csv.reader(line, ',').read_all(max_columns) catch e { return e.kind is :unclosed_quote }
+  false
+}
+
 fn parse_lines(text: Str, interval: Interval, now: Moment) -> List<Reading> {
-  var reader = csv.named_reader(text, ',', max_cells: 1000), readings = List<Reading>()
+  var reader = csv.named_reader(text, ',', max_cells: max_columns), readings = List<Reading>()
   while reader.next() {
     readings.push(reader.decode<Line>().reading(reader.line, interval, now))
   }

@@ -54,7 +54,7 @@ test "a file that's empty, malformed or too long is refused" {
 test "a spreadsheet's export is read, with its mark, its quotes and its other columns" {
   file = "\u{feff}station,depth_mm,starts_at,note\r\n"
     + "\"Mill Creek, upper\",\"0.20\",2020-06-01T00:05:00-05:00,\r\n"
-    + "\"Mill Creek, upper\",,2020-06-01T00:10:00-05:00,\"funnel\r\nblocked\"\r\n\r\n"
+    + "\"Mill Creek, upper\",,2020-06-01T00:10:00-05:00,\"funnel blocked\"\r\n\r\n"
   day = Date { year: 2020, month: 6, day: 1 }
   expect parse(file, 5, day.start_of_day() + 24h)
     == [Reading { day, slot: 61, tenths: 2 }, Reading { day, slot: 62, tenths: none }]
@@ -88,6 +88,18 @@ test "a reading keeps its time and its depth, in any year and time zone" (
 }
 
 // ## Notes
+
+test "a cell with a line break is named even if the file has another fault" {
+  (first, last) = each(("-1", `"`), ("1", `",5`), ("1", `8" funnel`), ("1", "1"), (`8"`, `"`))
+  lines = "2020-06-01T05:00:00Z,{first}\n\n2020-06-01T06:00:00Z,\"\n2020-06-01T07:00:00Z,{last}"
+  expect refusal(lines)
+    == "400 Line 4 opens a quote and doesn't close it. A cell can't have a line break."
+}
+
+test "a stray quote inside a cell isn't taken for a line break" {
+  message = refusal("2020-06-01T05:00:00Z,8\"\n2020-06-01T06:00:00Z,8\"")
+  expect message.starts_with("400") and not message.contains("line break")
+}
 
 table Mark | text: Str {
   quote    | "\""
