@@ -69,3 +69,71 @@ test "a report that's been shown as out of date isn't approved by a request that
     expect outcome is ("approved", 200) | ("pending", 409)
   })
 }
+
+table Edit        | changes_findings: Bool {
+  first_reading   | true
+  last_reading    | true
+  new_year        | true
+  capacity        | true
+  new_culvert     | true
+  removed_culvert | true
+  new_road        | true
+  drizzle         | false
+  unused_gauge    | false
+  same_capacity   | false
+  new_gauge       | false
+  new_account     | false
+  new_report      | false
+}
+
+fn Edit.make(self, office: Office) {
+  (tess, dana) = (office.technician, office.designer)
+  reply = match self {
+    :first_reading => correct(office, 1, 150)
+    :last_reading => correct(office, 30, 150)
+    :new_year => upload(tess, 1, "2022-07-01T00:00:00Z,0")
+    :capacity => dana.patch("/culverts/1", `{"design":{"capacity_m3s":0.4}}`)
+    :new_culvert => dana.post("/culverts", scene.culvert_json(1, "km 6", "0.5"))
+    :removed_culvert => dana.delete("/culverts/2")
+    :new_road => dana.post("/roads", `{"name":"Mill Road"}`)
+    :drizzle => upload(tess, 1, "2020-07-01T00:00:00Z,1", replaces: true)
+    :unused_gauge => correct(office, 31, 150)
+    :same_capacity => dana.patch("/culverts/3", `{"design":{"capacity_m3s":1}}`)
+    :new_gauge => scene.add_gauge(tess, "Ridge", 5)
+    :new_account => scene.admin().post("/accounts", `{"name":"rita","role":"reviewer"}`)
+    :new_report => dana.post("/reports", `{"road_id":1}`)
+  }
+
+  expect reply.status() is 200 | 201 | 204
+}
+
+// From well before an approval begins until it has ended.
+type TripsLater = Int where -30 <= it <= 130
+
+test "whenever a change comes, it's either seen by an approval or saved after it" (
+  change: Edit,
+  later: TripsLater,
+) {
+  set_time_limit(5m)
+  with_server(() => {
+    office = set_up()
+    (approval, shown) = tasks.all(
+      () => {
+        wait(trip * max(-later, 0))
+        approve(office.reviewer, 1)
+      },
+      () => {
+        wait(trip * max(later, 0))
+        change.make(office)
+        office.designer.get("/reports/1")
+      },
+    )
+
+    expect shown.json_at("is_current") == "{not change.changes_findings}"
+    if change.changes_findings and shown.text_at("report.status") == "pending" {
+      expect approval.status() == 409 and approval.text_at("code") == "out_of_date"
+    } else {
+      expect approval.status() == 200
+    }
+  })
+}
