@@ -3,25 +3,20 @@
 
 Its answers are compared with a plain model in exact fractions, which shares no code with it.
 """
-import json
 import math
 import os
 import random
-import subprocess
-import threading
 import time
-import urllib.error
-import urllib.request
 from bisect import bisect_left
 from collections import namedtuple
 from concurrent.futures import ThreadPoolExecutor
-from contextlib import contextmanager
 from datetime import datetime, timedelta
 from fractions import Fraction
 from functools import cache
-from itertools import accumulate, count
+from itertools import accumulate
 
-ADMIN = "an admin token for this script"
+from service import add_account, call, repeating, serving
+
 MAX_SPAN = 1_100_000
 START = datetime(2010, 1, 1)
 YEARS = range(2010, 2021)
@@ -29,24 +24,6 @@ CULVERTS = int(os.environ.get("CULVERTS", 1000))
 ROADS = CULVERTS // 25
 
 rng = random.Random(1)
-
-
-def call(token, path, body=None, status=200):
-    headers = {"authorization": f"Bearer {token}", "content-type": "text/csv"}
-    if isinstance(body, dict):
-        body, headers["content-type"] = json.dumps(body).encode(), "application/json"
-    try:
-        reply = urllib.request.urlopen(urllib.request.Request(os.environ["URL"] + path, body, headers))
-    except urllib.error.HTTPError as refusal:
-        reply = refusal
-    text = reply.read()
-    assert reply.status == status, (path, reply.status, text[:300])
-    return json.loads(text, parse_float=Fraction)
-
-
-def add_account(role):
-    account = call(ADMIN, "/accounts", {"name": role, "role": role}, 201)
-    return call(ADMIN, f"/accounts/{account['id']}/token", b"", 201)["token"]
 
 
 def as_csv(readings, interval):
@@ -228,26 +205,6 @@ def check_costliest_file(technician):
     call(technician, "/gauges/2/readings", as_csv([0] + [None] * (MAX_SPAN - 1) + [0], 1), 413)
 
 
-@contextmanager
-def repeating(step):
-    """Calls step(0), step(1) and so on until the block ends. The block fails if a step did."""
-    done = threading.Event()
-
-    def repeat():
-        for turn in count():
-            step(turn)
-            if done.wait(0.1):
-                return
-
-    with ThreadPoolExecutor(1) as pool:
-        steps = pool.submit(repeat)
-        try:
-            yield
-        finally:
-            done.set()
-        steps.result()
-
-
 def check_load_beside_feed(technician):
     """A long file is saved while another gauge reports its readings one at a time."""
     archive = call(technician, "/gauges", {"name": "Archive", "interval_minutes": 1}, 201)["id"]
@@ -361,26 +318,6 @@ def check_ranking(roads):
 
     order = [(-max(excesses(listed), default=0), listed["road"]["name"]) for listed in roads]
     assert order == sorted(order)
-
-
-def wait_for_server():
-    for _ in range(300):
-        try:
-            return urllib.request.urlopen(os.environ["URL"] + "/healthz").close()
-        except OSError:
-            time.sleep(0.1)
-    raise SystemExit("the server didn't start")
-
-
-@contextmanager
-def serving(**settings):
-    server = subprocess.Popen([os.environ["PROGRAM"]], env={**os.environ, "ADMIN_TOKEN": ADMIN, **settings})
-    try:
-        wait_for_server()
-        yield
-    finally:
-        server.terminate()
-        server.wait()
 
 
 with serving():
