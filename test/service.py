@@ -14,16 +14,20 @@ from itertools import count
 ADMIN = "an admin token for this script"
 
 
-def call(token, path, body=None, status=200):
+def call(token, path, body=None, status=200, method=None, key=None):
+    """Returns the reply's JSON. Its status has to be `status`, unless that's None."""
     headers = {"authorization": f"Bearer {token}", "content-type": "text/csv"}
+    if key:
+        headers["idempotency-key"] = key
     if isinstance(body, dict):
         body, headers["content-type"] = json.dumps(body).encode(), "application/json"
+    request = urllib.request.Request(os.environ["URL"] + path, body, headers, method=method)
     try:
-        reply = urllib.request.urlopen(urllib.request.Request(os.environ["URL"] + path, body, headers))
+        reply = urllib.request.urlopen(request)
     except urllib.error.HTTPError as refusal:
         reply = refusal
     text = reply.read()
-    assert reply.status == status, (path, reply.status, text[:300])
+    assert status in (None, reply.status), (path, reply.status, text[:300])
     return json.loads(text, parse_float=Fraction)
 
 
