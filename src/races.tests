@@ -1,5 +1,6 @@
 // Saves and approves long reports while colleagues work. Each trip to the database takes some of
 // the test's time, so several short requests fit inside one long one.
+import json
 import keys
 import sql
 import tasks
@@ -83,25 +84,26 @@ table Edit        | changes_findings: Bool {
   same_capacity   | false
   new_gauge       | false
   new_account     | false
-  new_report      | false
+  other_report    | false
 }
 
-fn Edit.make(self, office: Office) {
+// Each turn of an edit that changes the findings changes them again.
+fn Edit.make(self, office: Office, turn: Int = 0) {
   (tess, dana) = (office.technician, office.designer)
   reply = match self {
-    :first_reading => correct(office, 1, 150)
-    :last_reading => correct(office, 30, 150)
-    :new_year => upload(tess, 1, "2022-07-01T00:00:00Z,0")
-    :capacity => dana.patch("/culverts/1", `{"design":{"capacity_m3s":0.4}}`)
-    :new_culvert => dana.post("/culverts", scene.culvert_json(1, "km 6", "0.5"))
-    :removed_culvert => dana.delete("/culverts/2")
-    :new_road => dana.post("/roads", `{"name":"Mill Road"}`)
+    :first_reading => correct(office, 1, 150 + turn)
+    :last_reading => correct(office, 30, 150 + turn)
+    :new_year => upload(tess, 1, "{2019 - turn}-07-01T00:00:00Z,0")
+    :capacity => dana.patch("/culverts/1", "\{\"design\":\{\"capacity_m3s\":0.{499 - turn}}}")
+    :new_culvert => dana.post("/culverts", scene.culvert_json(1, "km {6 + turn}", "0.5"))
+    :removed_culvert => dana.delete("/culverts/{4 + turn}")
+    :new_road => dana.post("/roads", json.object().put("name", "Lane {turn}").finish())
     :drizzle => upload(tess, 1, "2020-07-01T00:00:00Z,1", replaces: true)
-    :unused_gauge => correct(office, 31, 150)
+    :unused_gauge => correct(office, 31, 150 + turn)
     :same_capacity => dana.patch("/culverts/3", `{"design":{"capacity_m3s":1}}`)
-    :new_gauge => scene.add_gauge(tess, "Ridge", 5)
+    :new_gauge => scene.add_gauge(tess, "Ridge {turn}", 5)
     :new_account => scene.admin().post("/accounts", `{"name":"rita","role":"reviewer"}`)
-    :new_report => dana.post("/reports", `{"road_id":1}`)
+    :other_report => approve(office.reviewer, dana.post("/reports", `{"road_id":1}`).int_at("id"))
   }
 
   expect reply.status() is 200 | 201 | 204
@@ -135,5 +137,117 @@ test "whenever a change comes, it's either seen by an approval or saved after it
     } else {
       expect approval.status() == 200
     }
+  })
+}
+
+// ## Busy colleagues
+
+fn with_key(office: Office, key: Str?) -> Office {
+  text = key else return office
+  Office {
+    technician: office.technician.with_header("idempotency-key", text),
+    designer: office.designer.with_header("idempotency-key", text),
+    reviewer: office.reviewer.with_header("idempotency-key", text),
+  }
+}
+
+type Chores = List<Edit> where 1 <= it.size <= 3
+
+// It's about twice what a report takes on a quiet server.
+const busy_time = trip * 200
+
+// Sends the request while a colleague goes round the chores. It has to end before they stop.
+fn beside(office: Office, chores: Chores, sends_keys: Bool, request: fn(Office) -> Reply) -> Reply {
+  began = Clock.monotonic()
+  (reply, _) = tasks.all(
+    () => {
+      answer = request(with_key(office, if sends_keys { "long" } else { none }))
+      expect Clock.monotonic() - began < busy_time
+      answer
+    },
+    () => {
+      for turn in 0..25 {
+        if Clock.monotonic() - began >= busy_time { break }
+        key = "turn {turn}"
+        chores[turn % chores.size].make(with_key(office, if sends_keys { key } else { none }), turn)
+      }
+    },
+  )
+
+  reply
+}
+
+test "whatever colleagues do, a report is saved without starting over" (
+  chores: Chores,
+  sends_keys: Bool,
+) {
+  set_time_limit(5m)
+  with_server(() => {
+    reply = beside(set_up(), chores, sends_keys, office => office.designer.post("/reports", `{}`))
+    expect reply.status() == 201
+  })
+}
+
+test "whatever colleagues do, an approval is decided without starting over" (
+  chores: Chores,
+  sends_keys: Bool,
+) {
+  set_time_limit(5m)
+  with_server(() => {
+    reply = beside(set_up(), chores, sends_keys, office => approve(office.reviewer, 1))
+    if reply.status() != 200 {
+      expect reply.text_at("code") == "out_of_date" and chores.any(chore => chore.changes_findings)
+    }
+  })
+}
+
+test "a report that has a change has every earlier one" (earlier: Edit, later: TripsLater) {
+  set_time_limit(5m)
+  with_server(() => {
+    office = set_up()
+    dana = office.designer
+    (saved, _) = tasks.all(
+      () => {
+        wait(trip * max(-later, 0))
+        dana.post("/reports", `{}`)
+      },
+      () => {
+        wait(trip * max(later, 0))
+        earlier.make(office)
+
+        // This gauge is the last thing that a report reads.
+        expect correct(office, 30, 200).status() == 200
+      },
+    )
+
+    shown = dana.get("/reports/{saved.int_at("id")}")
+    has_last = shown.json_at("findings.gauges.29.rainfall.rows.0.storms.0.depth_mm") == "140.0"
+    expect shown.json_at("is_current") == "{has_last}"
+  })
+}
+
+test "a report or a review is made once for its key, and a key is for one request" {
+  with_server(() => {
+    office = with_key(set_up(), "once")
+    (dana, rex) = (office.designer, office.reviewer)
+
+    // A request that's refused doesn't use its key up.
+    expect dana.post("/reports", `{"road_id":9}`).status() == 404
+      and approve(rex, 9).status() == 404
+
+    saves = tasks.map_index(3, _ => dana.post("/reports", `{}`))
+    expect saves.all(reply => reply.status() == 201 and reply.body == saves[0].body)
+    approvals = tasks.map_index(3, _ => approve(rex, 1))
+    expect approvals.all(reply => reply.status() == 200 and reply.body == approvals[0].body)
+
+    for other in [
+      dana.post("/reports", `{"road_id":1}`),
+      dana.post("/roads", `{"name":"Mill Road"}`),
+      approve(rex, saves[0].int_at("id")),
+    ] {
+      expect other.text_at("code") == "key_reused" and other.contains("x-key-conflict")
+    }
+
+    expect dana.get("/reports").int_at("items.size") == 2
   })
 }
