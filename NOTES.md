@@ -34,6 +34,8 @@
     undersized, its flow is always marked `at_least`.
 11. If a file is accepted, every line after its header that isn't blank is counted as added, replaced
     or unchanged.
+12. A saved report has the findings as they stood at one moment during its request, and never mixes data
+    from before and after a change.
 
 ## Other rules
 - Days and years are in UTC, and a reading starts a whole number of intervals after midnight UTC.

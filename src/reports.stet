@@ -15,7 +15,7 @@ pub fn add_routes(edit router: http.Router<Bearer>) {
   router.read("GET /reports", list_reports)
   router.with(findings.limits, group => {
     group.query("GET /reports/:id", show_report)
-    group.change("POST /reports", add_report)
+    group.change_after("POST /reports", draft_report, add_report)
     group.change("POST /reports/:id/review", review)
   })
 }
@@ -43,11 +43,19 @@ fn Stored.is_current(self, edit tx: Tx) -> Bool {
 
 data NewReport is Json { road_id: Id<Roads>? = none }
 
-fn add_report(designer: Designer, edit tx: Tx, new: NewReport) -> Created<Report> {
-  shown = json.encode(findings.current(edit tx, new.road_id))
+data Draft { road_id: Id<Roads>?, findings: Text }
+
+// A snapshot has the data as it stood at one moment, and neither waits for a write nor holds one
+// up.
+fn draft_report(_: Designer, take _key: http.CallKey, new: NewReport) -> Draft {
+  shown = db.snapshot(tx => findings.current(edit tx, new.road_id))
+  Draft { road_id: new.road_id, findings: json.encode(shown) }
+}
+
+fn add_report(designer: Designer, edit tx: Tx, draft: Draft) -> Created<Report> {
   Created(row.required(tx.execute_one<Report>("""
     insert into {designer.reports()} (road_id, findings, created_by)
-    values ({new.road_id}, {shown}, {designer.id})
+    values ({draft.road_id}, {draft.findings}, {designer.id})
     returning *
     """)))
 }
