@@ -1,5 +1,6 @@
 // Who is calling, and which tables they may change. A statement takes each table from one of these
-// functions, and one that allows writing asks for a caller in the right role.
+// functions, and one that allows writing asks for a caller in the right role. Call a `lock_`
+// function before you read anything that the write depends on.
 
 import error
 import json { Json }
@@ -11,6 +12,7 @@ import server/http { SignedIn, Staff }
 import server/row_ids { Id }
 import server/tables
 import server/verbs
+import ./locks { Lock }
 
 // ## Callers
 
@@ -58,6 +60,12 @@ fn Bearer.check_token(self, edit tx: Tx) {
   }
 }
 
+// The token may have been revoked during the wait.
+fn Bearer.wait_for(self, edit tx: Tx, lock: Lock) {
+  locks.hold_alone(edit tx, lock)
+  @check_token(edit tx)
+}
+
 fn roles_other_than(role: Role) -> List<Str> {
   Role.all.filter(other => other != role).map(other => other.name)
 }
@@ -75,21 +83,21 @@ fn account_in_role(caller: SignedIn<Bearer>, edit tx: Tx, role: Role) -> Int {
   caller.id.account_id
 }
 
-pub check Technician { pub id: Int }
+pub check Technician { pub id: Int, bearer: Bearer }
 
 pub Technician is verbs.Caller<Bearer> {
   checks = roles_other_than(:technician)
   fn admit(take by: SignedIn<Bearer>, _given: (), edit tx: Tx) -> Technician {
-    Technician { id: account_in_role(by, edit tx, :technician) }
+    Technician { id: account_in_role(by, edit tx, :technician), bearer: by.id }
   }
 }
 
-pub check Designer { pub id: Int }
+pub check Designer { pub id: Int, bearer: Bearer }
 
 pub Designer is verbs.Caller<Bearer> {
   checks = roles_other_than(:designer)
   fn admit(take by: SignedIn<Bearer>, _given: (), edit tx: Tx) -> Designer {
-    Designer { id: account_in_role(by, edit tx, :designer) }
+    Designer { id: account_in_role(by, edit tx, :designer), bearer: by.id }
   }
 }
 
@@ -126,7 +134,8 @@ Accounts is tables.Unowned {
 
 pub fn accounts() -> sql.Rows<Account> { Accounts.readable() }
 
-pub fn Admin.accounts(self) -> sql.Writable<Accounts, sql.Everyone> {
+pub fn Admin.lock_accounts(self, edit tx: Tx) -> sql.Writable<Accounts, sql.Everyone> {
+  @staff.id.wait_for(edit tx, :accounts)
   Accounts.whole().for_staff(@staff)
 }
 
@@ -143,7 +152,14 @@ pub Gauges is row_ids.Table {
 }
 
 pub fn gauges() -> sql.Rows<Gauges> { Gauges.rows().read_only() }
-pub fn Technician.gauges(self) -> sql.Writable<Gauges, sql.Everyone> { Gauges.rows() }
+
+// A load locks just its own gauge's row.
+pub fn Technician.gauges_to_load(self) -> sql.Writable<Gauges, sql.Everyone> { Gauges.rows() }
+
+pub fn Technician.lock_gauges(self, edit tx: Tx) -> sql.Writable<Gauges, sql.Everyone> {
+  @bearer.wait_for(edit tx, :gauge_names)
+  Gauges.rows()
+}
 
 pub type Days {}
 Days is tables.Shared { name = "gauge_day" }
@@ -172,7 +188,11 @@ pub Roads is row_ids.Table {
 }
 
 pub fn roads() -> sql.Rows<Roads> { Roads.rows().read_only() }
-pub fn Designer.roads(self) -> sql.Writable<Roads, sql.Everyone> { Roads.rows() }
+
+pub fn Designer.lock_roads(self, edit tx: Tx) -> sql.Writable<Roads, sql.Everyone> {
+  @bearer.wait_for(edit tx, :findings)
+  Roads.rows()
+}
 
 pub type Culverts {}
 Culverts is tables.Shared { name = "culvert" }
@@ -183,7 +203,11 @@ pub Culverts is row_ids.Table {
 }
 
 pub fn culverts() -> sql.Rows<Culverts> { Culverts.rows().read_only() }
-pub fn Designer.culverts(self) -> sql.Writable<Culverts, sql.Everyone> { Culverts.rows() }
+
+pub fn Designer.lock_culverts(self, edit tx: Tx) -> sql.Writable<Culverts, sql.Everyone> {
+  @bearer.wait_for(edit tx, :findings)
+  Culverts.rows()
+}
 
 pub type Reports {}
 

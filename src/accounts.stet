@@ -28,20 +28,23 @@ data NewAccount is Json { name: Name, role: Role }
 data Added is Json, Row { id: Int }
 
 fn add_account(admin: Admin, edit tx: Tx, new: NewAccount) -> Created<Added> {
+  rows = admin.lock_accounts(edit tx)
   Created(row.required(tx.execute_one<Added>("""
-    insert into {admin.accounts()} (name, role) values ({new.name}, {new.role})
+    insert into {rows} (name, role) values ({new.name}, {new.role})
     returning *
     """)))
 }
 
 // The account's last token stops working. `must_change` fails with 404 if no row matches.
 fn replace_token(admin: Admin, edit tx: Tx, id: Int) -> http.Response {
+  rows = admin.lock_accounts(edit tx)
   token = auth.new_token()
-  tx.must_change("update {admin.accounts()} set token_hash = {token.hash} where id = {id}")
+  tx.must_change("update {rows} set token_hash = {token.hash} where id = {id}")
   http.json_with_token(201, "token", token)
 }
 
 // For someone who has left. Their account stays, since reports name it.
 fn revoke_token(admin: Admin, edit tx: Tx, id: Int) {
-  tx.must_change("update {admin.accounts()} set token_hash = null where id = {id}")
+  rows = admin.lock_accounts(edit tx)
+  tx.must_change("update {rows} set token_hash = null where id = {id}")
 }

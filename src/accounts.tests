@@ -1,6 +1,7 @@
 import keys
 import tasks
-import server/scenarios { TestClient, wait }
+import server/scenarios { TestClient, set_peer, wait }
+import server/test_db
 import ./access
 import ./scene { add_gauge, admin, test_keys, with_server }
 
@@ -56,6 +57,34 @@ test "an admin can't undo their own revocation with a request that they began be
       "/accounts/2/token",
       admin().new_request("DELETE", "/accounts/2/token", ""),
     ) == 401
+  })
+}
+
+test "an admin who replaces their own token as it's revoked is left with none" {
+  later = 10ms * each(0..4)
+  with_server(() => {
+    ada = scene.add_account("ada", :admin)
+    set_peer("sql", :slow(10ms))
+    (_, revoked) = tasks.all(
+      () => ada.post("/accounts/2/token", ""),
+      () => {
+        wait(later)
+        admin().delete("/accounts/2/token")
+      },
+    )
+
+    expect revoked.status() == 204
+    expect test_db.rows("select id from account where token_hash is not null").is_empty()
+  })
+}
+
+test "of two admins who revoke each other at once, one is left" {
+  with_server(() => {
+    admins = ["ada", "abe"].map(name => scene.add_account(name, :admin))
+    set_peer("sql", :slow(10ms))
+    tasks.each_index(2, i => { _ = admins[i].get("/gauges/1/years") })  // Each gets a connection.
+    statuses = tasks.map_index(2, i => admins[i].delete("/accounts/{3 - i}/token").status())
+    expect statuses.sorted() == [204, 401]
   })
 }
 

@@ -69,10 +69,11 @@ fn Details.check(self, edit tx: Tx, before: Culvert?) {
 }
 
 fn add_culvert(designer: Designer, edit tx: Tx, new: Details) -> Created<Culvert> {
+  rows = designer.lock_culverts(edit tx)
   new.check(edit tx, none)
   design = new.design
   Created(row.required(tx.execute_one<Culvert>("""
-    insert into {designer.culverts()} (road_id, gauge_id, name, capacity_m3s, drainage_area_ha,
+    insert into {rows} (road_id, gauge_id, name, capacity_m3s, drainage_area_ha,
       runoff_fraction, concentration_minutes, return_period_years)
     values ({new.road_id}, {new.gauge_id}, {new.name}, {design.capacity_m3s},
       {design.drainage_area_ha}, {design.runoff_fraction}, {design.concentration_minutes},
@@ -87,7 +88,8 @@ fn change_culvert(
   id: Id<Culverts>,
   patch: http.Patch<Details>,
 ) -> Culvert {
-  before = error.found(tx.find<Culvert>(designer.culverts(), id))
+  rows = designer.lock_culverts(edit tx)
+  before = error.found(tx.find<Culvert>(rows, id))
   details = patch.applied_to(Details {
     road_id: before.road_id,
     gauge_id: before.gauge_id,
@@ -99,10 +101,11 @@ fn change_culvert(
 
   Details { road_id, gauge_id, name, design } = take details
   after = Culvert { id, road_id, gauge_id, name, design }
-  tx.save(designer.culverts(), before, after)
+  tx.save(rows, before, after)
   after
 }
 
 fn remove_culvert(designer: Designer, edit tx: Tx, id: Id<Culverts>) {
-  tx.must_change("delete from {designer.culverts()} where id = {id}")
+  rows = designer.lock_culverts(edit tx)
+  tx.must_change("delete from {rows} where id = {id}")
 }

@@ -27,7 +27,7 @@ pub fn find(edit tx: Tx, id: Id<Gauges>) -> Gauge {
 pub fn lock(technician: Technician, edit tx: Tx, id: Id<Gauges>) -> Gauge {
   claim if succeeds { Tx.find_for_update returned _ }
 
-  error.found(tx.find_for_update<Gauge>(technician.gauges(), id))
+  error.found(tx.find_for_update<Gauge>(technician.gauges_to_load(), id))
 }
 
 fn list_gauges(_: SignedIn<Bearer>, paging: owned.Wanted<100>) -> Page<Gauge> {
@@ -37,12 +37,13 @@ fn list_gauges(_: SignedIn<Bearer>, paging: owned.Wanted<100>) -> Page<Gauge> {
 data NewGauge is Json { name: Name, interval_minutes: Interval }
 
 fn add_gauge(technician: Technician, edit tx: Tx, new: NewGauge) -> Created<Gauge> {
-  if names.is_among(new.name, tx.all<Text>("select name from {access.gauges()}")) {
+  rows = technician.lock_gauges(edit tx)
+  if names.is_among(new.name, tx.all<Text>("select name from {rows}")) {
     fail error.conflict("Another gauge has that name.", code: "name_taken")
   }
 
   Created(row.required(tx.execute_one<Gauge>("""
-    insert into {technician.gauges()} (name, interval_minutes)
+    insert into {rows} (name, interval_minutes)
     values ({new.name}, {new.interval_minutes})
     returning *
     """)))

@@ -29,6 +29,9 @@ claim never uses access.Technician.years except [readings.save_days]
 claim never uses access.Reviewer.reports except [reports.review]
 claim never uses access.Designer.reports except [reports.add_report]
 
+// Nor add a gauge without the lock that keeps their names apart.
+claim never uses access.Technician.gauges_to_load except [gauges.lock]
+
 // Readings are saved in a transaction that no other write can make start over. It isn't
 // serializable, so it has to hold their gauge's lock.
 claim before readings.save_days(_, _, gauge, _) inside db.bulk_transaction {

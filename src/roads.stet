@@ -25,13 +25,12 @@ fn list_roads(_: SignedIn<Bearer>, paging: owned.Wanted<100>) -> Page<Road> {
 data NewRoad is Json { name: Name }
 
 fn add_road(designer: Designer, edit tx: Tx, new: NewRoad) -> Created<Road> {
-  if names.is_among(new.name, tx.all<Text>("select name from {access.roads()}")) {
+  rows = designer.lock_roads(edit tx)
+  if names.is_among(new.name, tx.all<Text>("select name from {rows}")) {
     fail error.conflict("Another road has that name.", code: "name_taken")
   }
 
   Created(
-    row.required(
-      tx.execute_one<Road>("insert into {designer.roads()} (name) values ({new.name}) returning *")
-    )
+    row.required(tx.execute_one<Road>("insert into {rows} (name) values ({new.name}) returning *"))
   )
 }

@@ -1,0 +1,18 @@
+// The locks that keep what a write has checked true until it commits. They're the database's, so
+// they hold across all copies of the server. Each lasts until its transaction ends.
+import server/db { Tx }
+
+// Every build has to use the same keys. Each lock covers changes to:
+// - `accounts`: accounts and their tokens
+// - `gauge_names`: the list of gauges
+// - `findings`: all that a report rests on and that can change: roads, culverts and summaries
+pub table Lock | key: Int {
+  accounts     | 1
+  gauge_names  | 2
+  findings     | 3
+}
+
+// Waits for all who hold the lock, and keeps any others waiting.
+pub fn hold_alone(edit tx: Tx, lock: Lock) {
+  tx.execute("select pg_advisory_xact_lock({lock.key})")
+}
