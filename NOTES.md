@@ -36,6 +36,8 @@
     or unchanged.
 12. A saved report has the findings as they stood at one moment during its request, and never mixes data
     from before and after a change.
+13. A report that has been shown as pending and out of date is never approved, unless the data matches it
+    again.
 
 ## Other rules
 - Days and years are in UTC, and a reading starts a whole number of intervals after midnight UTC.

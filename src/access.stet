@@ -101,13 +101,21 @@ pub Designer is verbs.Caller<Bearer> {
   }
 }
 
-pub check Reviewer { pub id: Int }
+pub check Reviewer { pub id: Int, bearer: Bearer }
 
 pub Reviewer is verbs.Caller<Bearer> {
   checks = roles_other_than(:reviewer)
   fn admit(take by: SignedIn<Bearer>, _given: (), edit tx: Tx) -> Reviewer {
-    Reviewer { id: account_in_role(by, edit tx, :reviewer) }
+    Reviewer { id: account_in_role(by, edit tx, :reviewer), bearer: by.id }
   }
+}
+
+// Waits for any change that's being saved, and keeps later ones waiting until the commit.
+pub fn Reviewer.freeze_findings(self, edit tx: Tx) {
+  claim if succeeds { locks.hold_shared(lock: :findings) called }
+
+  locks.hold_shared(edit tx, :findings)
+  @bearer.check_token(edit tx)
 }
 
 pub check Admin { staff: Staff<Bearer> }

@@ -16,3 +16,8 @@ pub table Lock | key: Int {
 pub fn hold_alone(edit tx: Tx, lock: Lock) {
   tx.execute("select pg_advisory_xact_lock({lock.key})")
 }
+
+// Like `hold_alone`, but any number may share the lock.
+pub fn hold_shared(edit tx: Tx, lock: Lock) {
+  tx.execute("select pg_advisory_xact_lock_shared({lock.key})")
+}

@@ -65,10 +65,9 @@ fn main() {
   // Check the settings first, since a migration can't be undone.
   http_config.validate(host)
 
-  // Transactions behave as if they ran one at a time, across all copies of the server. So what a
-  // handler has checked is still true when it commits. Loads are the exception, which is safe since
-  // they read nothing that another kind of write can change.
-  var opened = db.open_from_settings(db.all_serializable())
+  // Writes wait their turn (locks.stet). If they were serializable, a long one would lose to short
+  // ones every time, and wouldn't see what was saved while it waited.
+  var opened = db.open_from_settings(db.all_read_committed())
 
   // A transaction is idle while its core works out a long list, so allow more than the usual 3 s.
   opened.idle_transaction_timeout = 10s

@@ -13,6 +13,7 @@ import ./access { Bearer, Gauges, Technician }
 import ./database
 import ./gauges { Gauge }
 import ./history
+import ./locks
 import ./reading_file { Reading }
 import ./summaries
 import ./units { Millimeters, Tenths }
@@ -64,8 +65,8 @@ data LoadOptions is http.Query { replace: Bool = false }
 data Loaded { added: Int = 0, replaced: Int = 0, unchanged: Int = 0 }
 Loaded is Json { is_saved = true }
 
-// This isn't a `change`, since those are serializable. Postgres would take loads of different
-// gauges to conflict, and a long one would lose to a short one every time.
+// This isn't a `change`, since long loads could then take all of the database's connections. Bulk
+// transactions get half of them.
 fn load_once(
   technician: Technician,
   request: http.Request,
@@ -160,12 +161,18 @@ fn save_days(technician: Technician, edit tx: Tx, gauge: Gauge, days: [Day]) {
   // Summaries are made from the new readings.
   claim before summaries.refresh(_, _, _, _) { Tx.insert_all returned _ }
 
+  // They aren't committed while an approval is running.
+  claim if succeeds { locks.hold_alone(lock: :findings) called }
+
   _ = tx.insert_all(
     technician.days(),
     days,
     on_conflict: "(gauge_id, day) do update set tenths = excluded.tenths",
   )
   summaries.refresh(technician, edit tx, gauge, Set.of(days.map(day => day.day)))
+
+  // This comes last, so that nobody waits while a long file is summarized.
+  locks.hold_alone(edit tx, :findings)
 }
 
 fn differs(starts_at: Moment) -> error.Error {

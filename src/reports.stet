@@ -98,16 +98,22 @@ fn review(reviewer: Reviewer, edit tx: Tx, id: Id<Reports>, given: Review) -> Re
     saved.decision is :reject or Stored.is_current returned true
   }
 
+  // That data can't change between the check and the commit.
+  claim before Stored.is_current(_, _) { Reviewer.freeze_findings returned _ }
+
   stored = error.found(tx.find_for_update<Stored>(reviewer.reports(), id))
   if stored.report.status is not :pending {
     fail error.conflict("That report is already {stored.report.status}.", code: "already_reviewed")
   }
 
-  if given.decision is :approve and not stored.is_current(edit tx) {
-    fail error.conflict(
-      "The findings have changed since that report was saved. A designer has to save a new one.",
-      code: "out_of_date",
-    )
+  if given.decision is :approve {
+    reviewer.freeze_findings(edit tx)
+    if not stored.is_current(edit tx) {
+      fail error.conflict(
+        "The findings have changed since that report was saved. A designer has to save a new one.",
+        code: "out_of_date",
+      )
+    }
   }
 
   save_review(reviewer, edit tx, id, given)
