@@ -48,7 +48,7 @@
 - A reading is 0 to 2000 mm, from 1700 or later, and for an interval that has ended.
 - A file may name each time once, have 40 MiB, and span 1,100,000 of its gauge's intervals.
 - A gauge's loads take turns. A server has about seven under way or waiting for their gauge, and any
-  more wait too. A load has two minutes once its file has arrived.
+  more wait too. A load has four minutes once its file has arrived.
 - A load that has been let in runs to its end, even if its client leaves or its token is revoked.
 - With `?replace=true`, an empty depth withdraws a stored reading. The old value isn't kept.
 - A window is a whole number of readings, and lasts a day at most.
@@ -84,5 +84,10 @@
   tables of its culverts' gauges.
 - A report is reviewed once. It's out of date when anything that it shows would now be different,
   and can then only be rejected. One that's already approved stays approved.
+- While an approval runs, every load and every change to a road or a culvert waits for it before it's
+  saved, even one for another road. If about 14 are waiting at a server, its other requests wait too.
+  Saving a report holds nobody up.
+- A review has two minutes, and any other write has longer, so that it outlasts an approval. Apart from a
+  load, a write gets 401 if its token was revoked while it waited.
 - An account has one role for good. An admin can issue anyone's token, so has to be trusted. ADMIN_TOKEN
   can't be revoked, except by restarting with another.

@@ -8,15 +8,18 @@ import server/owned
 import server/row
 import server/verbs { Verbs }
 import ./access { Account, Admin, Bearer, Role }
+import ./locks
 import ./names { Name }
 
 pub fn add_routes(edit router: http.Router<Bearer>) {
   router.read("GET /accounts", list_accounts)
-  router.change("POST /accounts", add_account)
+  router.with(locks.write_limits, group => {
+    group.change("POST /accounts", add_account)
 
-  // A token is never stored, so a retry can't be sent the same one. It gets a new one.
-  router.change("POST /accounts/:id/token", replace_token, key: :ignored)
-  router.change("DELETE /accounts/:id/token", revoke_token)
+    // A token is never stored, so a retry can't be sent the same one. It gets a new one.
+    group.change("POST /accounts/:id/token", replace_token, key: :ignored)
+    group.change("DELETE /accounts/:id/token", revoke_token)
+  })
 }
 
 // A report names its author and its reviewer by id, so anyone may look them up.

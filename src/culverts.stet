@@ -11,15 +11,18 @@ import server/verbs { Verbs }
 import ./access { Bearer, Culverts, Designer, Gauges, Roads }
 import ./flow { Design }
 import ./gauges { Gauge }
+import ./locks
 import ./names { Name }
 import ./roads { Road }
 
 pub fn add_routes(edit router: http.Router<Bearer>) {
   router.read("GET /culverts", list_culverts)
   router.read("GET /culverts/:id", show_culvert)
-  router.change("POST /culverts", add_culvert)
-  router.change("PATCH /culverts/:id", change_culvert)
-  router.change("DELETE /culverts/:id", remove_culvert)
+  router.with(locks.write_limits, group => {
+    group.change("POST /culverts", add_culvert)
+    group.change("PATCH /culverts/:id", change_culvert)
+    group.change("DELETE /culverts/:id", remove_culvert)
+  })
 }
 
 pub data Culvert is Json, Row {

@@ -9,12 +9,13 @@ import server/row
 import server/row_ids { Id }
 import server/verbs { Verbs }
 import ./access { Bearer, Gauges, Technician }
+import ./locks
 import ./names { Name }
 import ./units { Interval }
 
 pub fn add_routes(edit router: http.Router<Bearer>) {
   router.read("GET /gauges", list_gauges)
-  router.change("POST /gauges", add_gauge)
+  router.with(locks.write_limits, group => { group.change("POST /gauges", add_gauge) })
 }
 
 pub data Gauge is Json, Row { id: Id<Gauges>, name: Text, interval_minutes: Interval }

@@ -39,7 +39,7 @@ fn set_up() -> Office {
   }
 
   expect office.designer.post("/reports", `{}`).status() == 201
-  set_peer("sql", :slow(trip))
+  set_peer("sql", :slow(trip), optional: true)
   office
 }
 
@@ -249,5 +249,59 @@ test "a report or a review is made once for its key, and a key is for one reques
     }
 
     expect dana.get("/reports").int_at("items.size") == 2
+  })
+}
+
+// ## Waiting for an approval
+
+// Approves report 1, which takes longer than a request is usually given. `meanwhile` is called once
+// the check has begun.
+fn during_slow_approval(office: Office, meanwhile: concurrent fn()) {
+  set_peer("sql", :slow(750ms))
+  _ = tasks.all(
+    () => {
+      began = Clock.monotonic()
+      expect approve(office.reviewer.with_timeout(2m), 1).status() == 200
+      expect Clock.monotonic() - began > 55s
+      set_peer("sql", :ok)
+    },
+    () => {
+      wait(20s)
+      meanwhile()
+    },
+  )
+}
+
+test "no write is refused for waiting, even if those that wait have every connection" {
+  with_server(() => {
+    office = set_up()
+    during_slow_approval(office, () => {
+      tasks.each_index(20 + Edit.all.size, turn => {
+        if turn >= Edit.all.size { return Edit.new_culvert.make(office, turn) }
+        wait(3s)
+        if Edit.all[turn] is not :other_report { return Edit.all[turn].make(office) }
+
+        // The other edits may put this one out of date, so it's rejected.
+        id = office.designer.post("/reports", `{}`).int_at("id")
+        expect office.reviewer.post("/reports/{id}/review", `{"decision":"reject"}`).status() == 200
+      })
+    })
+  })
+}
+
+test "a change isn't saved if its token is revoked while it waits" {
+  with_server(() => {
+    office = set_up()
+    during_slow_approval(office, () => {
+      (removal, revoked) = tasks.all(
+        () => office.designer.delete("/culverts/1"),
+        () => {
+          wait(10s)
+          scene.admin().delete("/accounts/3/token")
+        },
+      )
+
+      expect revoked.status() == 204 and removal.status() == 401
+    })
   })
 }

@@ -18,10 +18,14 @@ import ./reading_file { Reading }
 import ./summaries
 import ./units { Millimeters, Tenths }
 
+const load_limits = http.Options {
+  max_body: 40 << 20,
+  cpu: 60s,
+  time_limit: locks.approval_time + 2m,
+}
+
 pub fn add_routes(edit router: http.Router<Bearer>) {
-  router.with(http.Options { max_body: 40 << 20, cpu: 60s, time_limit: 2m }, group => {
-    group.write("POST /gauges/:id/readings", load_once)
-  })
+  router.with(load_limits, group => { group.write("POST /gauges/:id/readings", load_once) })
 
   router.query("GET /gauges/:id/readings/:day", show_day)
 }

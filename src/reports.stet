@@ -10,13 +10,19 @@ import server/row_ids { Id }
 import server/verbs { Verbs }
 import ./access { Bearer, Designer, Reports, Reviewer, Roads }
 import ./findings
+import ./locks
 
 pub fn add_routes(edit router: http.Router<Bearer>) {
   router.read("GET /reports", list_reports)
   router.with(findings.limits, group => {
     group.query("GET /reports/:id", show_report)
-    group.change_after("POST /reports", draft_report, add_report)
-    group.change("POST /reports/:id/review", review)
+    group.with(locks.write_limits, inner => {
+      inner.change_after("POST /reports", draft_report, add_report)
+    })
+
+    group.with(http.Options { time_limit: locks.approval_time }, inner => {
+      inner.change("POST /reports/:id/review", review)
+    })
   })
 }
 

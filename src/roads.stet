@@ -9,11 +9,12 @@ import server/row
 import server/row_ids { Id }
 import server/verbs { Verbs }
 import ./access { Bearer, Designer, Roads }
+import ./locks
 import ./names { Name }
 
 pub fn add_routes(edit router: http.Router<Bearer>) {
   router.read("GET /roads", list_roads)
-  router.change("POST /roads", add_road)
+  router.with(locks.write_limits, group => { group.change("POST /roads", add_road) })
 }
 
 pub data Road is Json, Row { id: Id<Roads>, name: Text }
