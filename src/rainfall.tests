@@ -260,3 +260,38 @@ test "short runs don't make a year count for a duration that it has no whole win
       == "record_too_short"
   })
 }
+
+// ## The words of a refusal
+
+fn refusal(tess: TestClient, minutes: Int, period: Int) -> Text {
+  reply = tess.get("/gauges/1/storm?minutes={minutes}&return_period_years={period}")
+  expect reply.status() == 422 and reply.text_at("code") == "record_too_short"
+  reply.text_at("error")
+}
+
+// Adds gauge 1, with six years of hourly readings. These years have none at 23:00.
+fn set_up_without_last_hours(years: [Str]) -> TestClient {
+  lines =
+    scene.six_years().filter(line => not (line.contains("T23") and years.has(line.first_bytes(4))))
+  scene.set_up_hourly(lines).technician
+}
+
+test "a refusal says so if no usable year has a whole window" {
+  with_server(() => {
+    tess = set_up_without_last_hours(["2015", "2016", "2017", "2018", "2019", "2020"])
+    expect refusal(tess, 1440, 2)
+      == "A 2-year storm takes 2 usable years with a whole 1440-minute window, "
+        + "and this gauge has one in 0 of its 6 usable years."
+  })
+}
+
+test "a refusal mentions windows only for a duration that a usable year lacks" {
+  with_server(() => {
+    tess = set_up_without_last_hours(["2016", "2018"])
+    expect refusal(tess, 1440, 5)
+      == "A 5-year storm takes 5 usable years with a whole 1440-minute window, "
+        + "and this gauge has one in 4 of its 6 usable years."
+    expect refusal(tess, 60, 7)
+      == "A 7-year storm takes 7 usable years of record, and this gauge has 6."
+  })
+}
