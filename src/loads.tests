@@ -168,9 +168,24 @@ fn Model.expect_rainfall(self, tess: TestClient) {
     if maxima is [wetter, drier] {
       expect storm.json_at("depth_mm") == in_mm((wetter.tenths + drier.tenths + 1) / 2)
     } else {
-      expect storm.text_at("code") == "record_too_short"
+      expect_refusal(storm, with_window: maxima.size, usable: usable.size)
     }
+
+    rarer = tess.get("/gauges/1/storm?minutes={width * interval}&return_period_years=3")
+    expect_refusal(rarer, with_window: maxima.size, usable: usable.size)
   }
+}
+
+// What a refusal says of the gauge has to agree with its lists of years.
+fn expect_refusal(storm: Reply, with_window: Int, usable: Int) {
+  expect storm.text_at("code") == "record_too_short"
+  message = storm.text_at("error")
+  counts = message.cut_text("this gauge has").1.map(rest => {
+    rest.words().filter_map(word => word.trim_suffix(".").to_int())
+  })
+
+  expected: List<Int> = if with_window < usable { [with_window, usable] } else { [usable] }
+  expect counts == expected and message.contains("window") == (with_window < usable)
 }
 
 // Loads a dry 2020 and 2021. No day has its 06:00 reading, so a year has no window of a whole day
