@@ -56,7 +56,8 @@
 - Of a year's runs with equal totals, its maximum is the longest, and then the earliest.
 - A usable year with no whole window of some length doesn't count for that length, and is listed in
   `years_without_window`.
-- A T-year storm takes at least T years that count for its duration.
+- A T-year storm takes at least T years that count for its duration. If a usable year has no whole
+  window of it, a refusal says how many of the usable years have one.
 - Years with equal maxima get consecutive ranks, with the earlier first.
 - A time of concentration is rounded down to whole readings, or up to one if it's shorter. A culvert is
   unassessed if that time is over a day before rounding (`longer_than_a_day`). Unless it's known to

@@ -102,10 +102,25 @@ fn show_storm(
   rarity: Rarity,
 ) -> Storm {
   record = find_history(edit tx, id)
-  (years, period) = (record.maxima(window.width(record)).size, rarity.return_period_years)
-  storms.design_storm(record, window.minutes, period) else fail error.new(
+  (width, period) = (window.width(record), rarity.return_period_years)
+  storms.design_storm(record, window.minutes, period) else fail too_rare(record, width, period)
+}
+
+// Says whether the gauge needs more years, or fewer gaps.
+fn too_rare(record: History, width: Width, period: ReturnPeriod) -> error.Error {
+  (usable, with_window) = (record.usable_years().size, record.maxima(width).size)
+  if with_window == usable {
+    return error.new(
+      422,
+      "A {period}-year storm takes {period} usable years of record, and this gauge has {usable}.",
+      code: "record_too_short",
+    )
+  }
+
+  minutes = width * record.interval
+  error.new(
     422,
-    "A {period}-year storm takes {period} usable years of record, and this gauge has {years}.",
+    "A {period}-year storm takes {period} usable years with a whole {minutes}-minute window, and this gauge has one in {with_window} of its {usable} usable years.",
     code: "record_too_short",
   )
 }
