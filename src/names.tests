@@ -11,12 +11,14 @@ with Keys, keys.KeyChecks = test_keys()
 
 fn named(name: Str) -> Text { json.object().put("name", name).finish() }
 
-test "a name is taken in any case, and however its accents are encoded" {
+test "a name is taken in any case, with any spaces, and however its accents are encoded" {
   (first, second) = each(
     ("Bergstraße", "BERGSTRASSE"),
     ("ΟΔΟΣ 1", "Οδος 1"),
     ("İzmir", "izmir"),
     ("Évora", "e\u{301}vora"),
+    ("Kırıkkale", each("KIRIKKALE", "Kirikkale")),
+    ("Route 9", each("Route  9", "Route\u{a0}9", "Route\t9", "Route\n9")),
   )
   with_server(() => {
     office = scene.set_up_office()
@@ -31,6 +33,14 @@ test "a name is taken in any case, and however its accents are encoded" {
     expect dana.post("/culverts", culvert_json(1, second, "1")).text_at("code") == "name_taken"
     expect dana.patch("/culverts/2", named(second)).text_at("code") == "name_taken"
     expect dana.patch("/culverts/1", named(second)).text_at("name") == second
+  })
+}
+
+test "a name is kept as it was sent, and a space still counts" {
+  with_server(() => {
+    dana = scene.set_up_office().designer
+    for name in ["Route9", "Mill  Road"] { expect dana.post("/roads", named(name)).status() == 201 }
+    expect dana.get("/roads").text_at("items.3.name") == "Mill  Road"
   })
 }
 
@@ -60,5 +70,31 @@ test "a culvert that already shares its name can still be changed" {
     }
 
     expect dana.patch("/culverts/2", `{"design":{"capacity_m3s":2}}`).status() == 200
+  })
+}
+
+test "namesakes that an older build stored stay, and so does their report" {
+  with_server(() => {
+    office = scene.set_up_office()
+    dana = office.designer
+    for name in ["km 4", "km 5"] { scene.add_culvert(dana, 1, name, "0.5") }
+    with db.Pool = db.new_pool(), db.Db = test_db.of_scene() {
+      _ = db.execute(db.unchecked("update road set name = (array['Kırıkkale', 'KIRIKKALE'])[id]"))
+      _ = db.execute(db.unchecked("update culvert set name = 'km  4' where id = 2"))
+    }
+
+    expect dana.post("/reports", `{"road_id":1}`).status() == 201
+    scenarios.kill()
+    scenarios.start([])
+
+    expect dana.get("/roads").json_at("items")
+      == `[{"id":1,"name":"Kırıkkale"},{"id":2,"name":"KIRIKKALE"}]`
+    expect dana.get("/culverts").int_at("items.size") == 2
+    expect dana.get("/reports/1").json_at("is_current") == "true"
+    expect office.reviewer.post("/reports/1/review", `{"decision":"approve"}`).status() == 200
+    for at, name in ["km 4", "km  4"] {
+      expect dana.patch("/culverts/{at + 1}", `{"design":{"capacity_m3s":2}}`).text_at("name")
+        == name
+    }
   })
 }
