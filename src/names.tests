@@ -98,3 +98,51 @@ test "namesakes that an older build stored stay, and so does their report" {
     }
   })
 }
+
+// ## Spellings
+
+// Each row has some ways to write one thing, and no two rows are the same thing.
+const ways_to_write: List<List<Text>> = [
+  ["i", "I", "ı", "İ", "I\u{307}", "i\u{307}", "ı\u{307}"],
+  ["î", "Î", "i\u{302}", "ı\u{302}", "İ\u{302}"],
+  ["į", "Į", "ı\u{328}", "İ\u{328}", "į\u{307}"],
+  ["z", "Z"],
+  ["ż", "Ż", "z\u{307}"],
+  ["ß", "ss", "SS"],
+  ["σ", "ς", "Σ"],
+  ["l", "L"],
+  ["\u{456}", "\u{406}"],  // Cyrillic
+  ["km4"],
+  ["km\u{200b}4"],  // A zero-width space isn't white space.
+  ["km 4", "km  4", "km\t4", "km\r\n4", "km\u{85}4", "km\u{a0} 4", "km\u{202f}4", "km\u{3000}4"],
+]
+
+type Thing = Int where 0 <= it < 12
+data Part { thing: Thing, first_way: u8, second_way: u8 }
+type Parts = List<Part> where 1 <= it.size <= 3
+
+fn written(thing: Thing, way: u8) -> Text {
+  ways_to_write[thing][Int(way) % ways_to_write[thing].size]
+}
+
+test "names are the same just if they spell the same things" (parts: Parts) {
+  name = parts.map(part => written(part.thing, part.first_way)).join("")
+  for at, part in parts {
+    var other = parts.map(same => written(same.thing, same.second_way))
+    for thing, ways in ways_to_write {
+      for way in ways {
+        other[at] = way
+        expect is_among(name, [other.join("")]) == (thing == part.thing)
+      }
+    }
+  }
+}
+
+test "every letter is the same in capitals and in lower case, and every space is a space" {
+  for code in 0..0x2_0000 {
+    c = Char.of(u32(code)) else continue
+    name = "a{c}b"
+    expect is_among(unicode.upper(name), [name]) and is_among(unicode.lower(name), [name])
+    expect is_among(name, ["a b"]) == c.is_space()
+  }
+}
