@@ -78,9 +78,9 @@
 - Culverts are ranked by their excess flow in m³/s, across all of a list's roads, and equal excesses
   share a rank. Roads are in the order of their worst culverts, and then of their names, by code
   point, so "Z" comes before "a" and "Route 10" before "Route 9".
-- The names of gauges, of roads, and of a road's culverts are unique, whatever their case and however
-  their accents are encoded. Namesakes that are already stored stay. Gauges and roads can't be
-  changed or removed.
+- The names of gauges, of roads, and of a road's culverts are unique, as README.md compares them.
+  Namesakes that are already stored stay, and such a culvert can still be changed. Gauges and roads
+  can't be changed or removed.
 - A reviewer approves a report: a saved copy of the list, for one road or for all, with the rainfall
   tables of its culverts' gauges.
 - A report is reviewed once. It's out of date when anything that it shows would now be different,

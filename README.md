@@ -83,6 +83,11 @@ an empty depth is a gap. Other columns are ignored. A cell may be quoted, but **
 break** (LF or CR), even in a note or the header. Such a file gets 400, which names the line where the first
 such cell starts. A lone ditto mark (`"`) starts one.
 
+A name that another gauge, road or culvert on that road has gets 409 `name_taken`. Names are compared
+without their case or the encoding of their accents. The letters i, I, ı and İ count as one, and any run of
+Unicode white space as one space. **Other lookalikes count as different names,** such as a Latin and a
+Cyrillic A, or a name with a zero-width space in it. A name is stored and shown as it was sent.
+
 An error is JSON with an `error`, and often a `code` or a `field`. `GET /healthz` needs no token.
 
 A write that's repeated under the same `Idempotency-Key` header within a day gets its first reply, except

@@ -11,5 +11,20 @@ pub fn is_among(name: Str, others: [Text]) -> Bool {
   others.any(other => key_of(other) == key)
 }
 
-// `name_key` turns İ into an i with a second dot, where `lower` gives a plain i.
-fn key_of(name: Str) -> Text { unicode.name_key(name).replace("i\u{307}", "i") }
+// Adds two rules to `name_key`'s: i, I, ı and İ are one letter, and a run of white space is one
+// space.
+fn key_of(name: Str) -> Text {
+  var key = "", base: Char = ' '
+  for c in unicode.nfd(unicode.name_key(name)).chars {
+    // An İ is now an i with a second dot, which may come after another accent.
+    if c == '\u{307}' and base == 'i' { continue }
+
+    plain: Char = if c == 'ı' { 'i' } else if c.is_space() { ' ' } else { c }
+    if plain == ' ' and key.ends_with(" ") { continue }
+
+    key.push_char(plain)
+    if unicode.category(plain) is not :nonspacing_mark { base = plain }
+  }
+
+  key
+}

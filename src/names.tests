@@ -18,7 +18,7 @@ test "a name is taken in any case, with any spaces, and however its accents are 
     ("İzmir", "izmir"),
     ("Évora", "e\u{301}vora"),
     ("Kırıkkale", each("KIRIKKALE", "Kirikkale")),
-    ("Route 9", each("Route  9", "Route\u{a0}9", "Route\t9", "Route\n9")),
+    ("Route 7", each("Route  7", "Route\u{a0}7", "Route\t7", "Route\n7")),
   )
   with_server(() => {
     office = scene.set_up_office()
