@@ -59,10 +59,11 @@ fn draft_report(_: Designer, take _key: http.CallKey, new: NewReport) -> Draft {
 }
 
 fn add_report(designer: Designer, edit tx: Tx, draft: Draft) -> Created<Report> {
+  // A long report has no memory to spare for `returning *`, which would send its findings back.
   Created(row.required(tx.execute_one<Report>("""
     insert into {designer.reports()} (road_id, findings, created_by)
     values ({draft.road_id}, {draft.findings}, {designer.id})
-    returning *
+    returning id, road_id, status, created_by, created_at, reviewed_by, reviewed_at, comment
     """)))
 }
 

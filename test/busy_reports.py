@@ -19,6 +19,10 @@ DESIGN = {
 }
 
 
+def run_sql(statements):
+    subprocess.run(["psql", "-Xq", os.environ["DATABASE_URL"], "-c", statements], check=True)
+
+
 def add_culvert(name, key=None):
     call(designer, "/culverts", {"road_id": 1, "gauge_id": 1, "name": name, "design": DESIGN}, 201, key=key)
 
@@ -33,13 +37,12 @@ def set_up():
     call(designer, "/roads", {"name": "Route 9"}, 201)
     add_culvert("km 4")
 
-    rows = f"""
+    run_sql(f"""
         insert into gauge (name, interval_minutes) select n, 60 from generate_series(1, {GAUGES}) n;
         insert into road (name) select n from generate_series(1, {GAUGES // 20}) n;
         insert into culvert (road_id, gauge_id, name, {", ".join(DESIGN)})
           select 2 + n / 20, 2 + n, n, {", ".join(map(str, DESIGN.values()))}
-          from generate_series(0, {GAUGES - 1}) n"""
-    subprocess.run(["psql", "-Xq", os.environ["DATABASE_URL"], "-c", rows], check=True)
+          from generate_series(0, {GAUGES - 1}) n""")
 
 
 def save(body, key=None):
@@ -95,9 +98,20 @@ def check_crowd_behind_approval():
         assert approval.result() == shown["report"]
 
 
+def check_longest_report():
+    """README.md says that a report can list about 100,000 culverts."""
+    run_sql(f"""
+        delete from culvert;
+        insert into culvert (road_id, gauge_id, name, {", ".join(DESIGN)})
+          select 1 + n % 500, 1, lpad(n::text, 30, 'x'), {", ".join(map(str, DESIGN.values()))}
+          from generate_series(1, 100000) n""")
+    approve(save({}))
+
+
 with serving():
     technician, designer, reviewer = map(add_account, ["technician", "designer", "reviewer"])
     set_up()
     check_beside_small_reports()
     check_beside_keyed_writes()
     check_crowd_behind_approval()
+    check_longest_report()
