@@ -88,7 +88,7 @@
 - While an approval runs, every load and every change to a road or a culvert waits for it before it's
   saved, even one for another road. If about 14 are waiting at a server, its other requests wait too.
   Saving a report holds nobody up.
-- A review has two minutes, and any other write has longer, so that it outlasts an approval. Apart from a
-  load, a write gets 401 if its token was revoked while it waited.
+- A review has two minutes, and any other write has longer, so that it outlasts an approval. A change to a
+  road or a culvert gets 401 if its token was revoked while it waited for one.
 - An account has one role for good. An admin can issue anyone's token, so has to be trusted. ADMIN_TOKEN
   can't be revoked, except by restarting with another.

@@ -12,7 +12,7 @@ import server/http { SignedIn, Staff }
 import server/row_ids { Id }
 import server/tables
 import server/verbs
-import ./locks { Lock }
+import ./locks
 
 // ## Callers
 
@@ -52,18 +52,13 @@ fn find_bearer(token_hash: [u8; 32]) -> auth.LookupResult<Bearer> {
   :found(Bearer { account_id: owner.id, token_hash }, Int(owner.role))
 }
 
-// A caller signs in before their request's body arrives, so a write has to look again.
+// A caller signs in before their request's body arrives, so a write has to look again. It also
+// looks after any wait for one of the locks below.
 fn Bearer.check_token(self, edit tx: Tx) {
   hash = @token_hash else return
   if Accounts.whole().any_owner_lookup_in<TokenOwner>(edit tx, "token_hash", hash) is none {
     fail error.new(401, "That token has been revoked or replaced.")
   }
-}
-
-// The token may have been revoked during the wait.
-fn Bearer.wait_for(self, edit tx: Tx, lock: Lock) {
-  locks.hold_alone(edit tx, lock)
-  @check_token(edit tx)
 }
 
 fn roles_other_than(role: Role) -> List<Str> {
@@ -112,9 +107,9 @@ pub Reviewer is verbs.Caller<Bearer> {
 
 // Waits for any change that's being saved, and keeps later ones waiting until the commit.
 pub fn Reviewer.freeze_findings(self, edit tx: Tx) {
-  claim if succeeds { locks.hold_shared(lock: :findings) called }
+  claim if succeeds { locks.exclude_changes called }
 
-  locks.hold_shared(edit tx, :findings)
+  locks.exclude_changes(edit tx)
   @bearer.check_token(edit tx)
 }
 
@@ -143,7 +138,8 @@ Accounts is tables.Unowned {
 pub fn accounts() -> sql.Rows<Account> { Accounts.readable() }
 
 pub fn Admin.lock_accounts(self, edit tx: Tx) -> sql.Writable<Accounts, sql.Everyone> {
-  @staff.id.wait_for(edit tx, :accounts)
+  locks.hold(edit tx, :accounts)
+  @staff.id.check_token(edit tx)
   Accounts.whole().for_staff(@staff)
 }
 
@@ -165,7 +161,8 @@ pub fn gauges() -> sql.Rows<Gauges> { Gauges.rows().read_only() }
 pub fn Technician.gauges_to_load(self) -> sql.Writable<Gauges, sql.Everyone> { Gauges.rows() }
 
 pub fn Technician.lock_gauges(self, edit tx: Tx) -> sql.Writable<Gauges, sql.Everyone> {
-  @bearer.wait_for(edit tx, :gauge_names)
+  locks.hold(edit tx, :gauge_names)
+  @bearer.check_token(edit tx)
   Gauges.rows()
 }
 
@@ -198,8 +195,15 @@ pub Roads is row_ids.Table {
 pub fn roads() -> sql.Rows<Roads> { Roads.rows().read_only() }
 
 pub fn Designer.lock_roads(self, edit tx: Tx) -> sql.Writable<Roads, sql.Everyone> {
-  @bearer.wait_for(edit tx, :findings)
+  locks.exclude_approvals(edit tx)
+  locks.hold(edit tx, :road_names)
+  @bearer.check_token(edit tx)
   Roads.rows()
+}
+
+// Until the commit, nobody else can give a culvert a name on this road.
+pub fn Designer.lock_names_on_road(self, edit tx: Tx, id: Id<Roads>) -> Id<Roads>? {
+  tx.one<Id<Roads>>("select id from {Roads.rows()} where id = {id} for no key update")
 }
 
 pub type Culverts {}
@@ -212,8 +216,10 @@ pub Culverts is row_ids.Table {
 
 pub fn culverts() -> sql.Rows<Culverts> { Culverts.rows().read_only() }
 
+// This only keeps approvals out, so also lock the culvert that you read, and its road.
 pub fn Designer.lock_culverts(self, edit tx: Tx) -> sql.Writable<Culverts, sql.Everyone> {
-  @bearer.wait_for(edit tx, :findings)
+  locks.exclude_approvals(edit tx)
+  @bearer.check_token(edit tx)
   Culverts.rows()
 }
 

@@ -13,7 +13,6 @@ import ./flow { Design }
 import ./gauges { Gauge }
 import ./locks
 import ./names { Name }
-import ./roads { Road }
 
 pub fn add_routes(edit router: http.Router<Bearer>) {
   router.read("GET /culverts", list_culverts)
@@ -57,8 +56,8 @@ fn show_culvert(_: SignedIn<Bearer>, id: Id<Culverts>) -> Culvert {
 }
 
 // The table's constraints refuse most of these too, but can't tell the designer what to mend.
-fn Details.check(self, edit tx: Tx, before: Culvert?) {
-  _ = error.check_field("road_id", tx.find<Road>(access.roads(), @road_id), "names no road")
+fn Details.check(self, designer: Designer, edit tx: Tx, before: Culvert?) {
+  _ = error.check_field("road_id", designer.lock_names_on_road(edit tx, @road_id), "names no road")
   _ = error.check_field("gauge_id", tx.find<Gauge>(access.gauges(), @gauge_id), "names no gauge")
 
   // A culvert may always keep its name, even one that an older build let two of them have.
@@ -73,7 +72,7 @@ fn Details.check(self, edit tx: Tx, before: Culvert?) {
 
 fn add_culvert(designer: Designer, edit tx: Tx, new: Details) -> Created<Culvert> {
   rows = designer.lock_culverts(edit tx)
-  new.check(edit tx, none)
+  new.check(designer, edit tx, none)
   design = new.design
   Created(row.required(tx.execute_one<Culvert>("""
     insert into {rows} (road_id, gauge_id, name, capacity_m3s, drainage_area_ha,
@@ -92,7 +91,7 @@ fn change_culvert(
   patch: http.Patch<Details>,
 ) -> Culvert {
   rows = designer.lock_culverts(edit tx)
-  before = error.found(tx.find<Culvert>(rows, id))
+  before = error.found(tx.find_for_update<Culvert>(rows, id))
   details = patch.applied_to(Details {
     road_id: before.road_id,
     gauge_id: before.gauge_id,
@@ -100,7 +99,7 @@ fn change_culvert(
     design: before.design,
   })
 
-  details.check(edit tx, before)
+  details.check(designer, edit tx, before)
 
   Details { road_id, gauge_id, name, design } = take details
   after = Culvert { id, road_id, gauge_id, name, design }

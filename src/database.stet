@@ -126,6 +126,8 @@ pub Migrations is db.Schema {
             not valid
         """,
     ).block_rollback(),
+    // It has no rows, and is only there to be locked (locks.stet).
+    db.step("create_findings_lock", "create table findings_lock ()").ignorable(),
   ]
 }
 

@@ -3,6 +3,9 @@
 import server/db { Tx }
 import server/http
 
+// ## Approvals and changes
+// They never overlap, though any number of either may run together.
+
 // An approval's time limit, which covers its wait behind other approvals and changes.
 pub const approval_time = 2m
 
@@ -10,22 +13,22 @@ pub const approval_time = 2m
 // may wait, since those that do can have all of the database's connections.
 pub const write_limits = http.Options { time_limit: approval_time + 30s }
 
-// Every build has to use the same keys. Each lock covers changes to:
-// - `accounts`: accounts and their tokens
-// - `gauge_names`: the list of gauges
-// - `findings`: all that a report rests on and that can change: roads, culverts and summaries
+// For a change to roads, culverts or summaries. Waits for approvals, and keeps new ones waiting.
+pub fn exclude_approvals(edit tx: Tx) {
+  tx.execute("lock table findings_lock in row exclusive mode")
+}
+
+// For an approval. Waits for those changes, and keeps new ones waiting.
+pub fn exclude_changes(edit tx: Tx) { tx.execute("lock table findings_lock in share mode") }
+
+// ## Writes that take turns
+
+// Every build has to use the same keys.
 pub table Lock | key: Int {
   accounts     | 1
   gauge_names  | 2
-  findings     | 3
+  road_names   | 3
 }
 
-// Waits for all who hold the lock, and keeps any others waiting.
-pub fn hold_alone(edit tx: Tx, lock: Lock) {
-  tx.execute("select pg_advisory_xact_lock({lock.key})")
-}
-
-// Like `hold_alone`, but any number may share the lock.
-pub fn hold_shared(edit tx: Tx, lock: Lock) {
-  tx.execute("select pg_advisory_xact_lock_shared({lock.key})")
-}
+// Waits for whoever holds the lock, and keeps any others waiting.
+pub fn hold(edit tx: Tx, lock: Lock) { tx.execute("select pg_advisory_xact_lock({lock.key})") }

@@ -305,3 +305,36 @@ test "a change isn't saved if its token is revoked while it waits" {
     })
   })
 }
+
+// ## Designers at the same time
+
+// Sends the requests at once, on database connections that are already open.
+fn at_once(calls: [scenarios.Call]) -> List<Reply> {
+  tasks.each_index(12, _ => { _ = scene.admin().get("/gauges/1/years") })
+  tasks.map_index(calls.size, at => calls[at].send())
+}
+
+test "patches of one culvert all succeed, and none is lost" {
+  with_server(() => {
+    dana = set_up().designer
+    bodies = [`{"design":{"capacity_m3s":2}}`, `{"design":{"capacity_m3s":3}}`, `{"name":"km 3"}`]
+    replies = at_once(bodies.map(body => dana.new_request("PATCH", "/culverts/1", body)))
+    expect replies.all(reply => reply.status() == 200)
+
+    stored = dana.get("/culverts/1")
+    expect stored.text_at("name") == "km 3" and stored.json_at("design.capacity_m3s") != "0.500"
+    expect replies.any(reply => reply.body == stored.body)
+  })
+}
+
+test "of namesakes that are added, renamed and moved onto one road, one gets in" {
+  with_server(() => {
+    dana = set_up().designer
+    replies = at_once([
+      dana.new_request("POST", "/culverts", scene.culvert_json(1, "km 9", "1")),
+      dana.new_request("PATCH", "/culverts/1", `{"name":"km  9"}`),
+      dana.new_request("PATCH", "/culverts/3", `{"name":"km\t9","road_id":1}`),
+    ])
+    expect replies.map(reply => reply.status()).sorted() is [200 | 201, 409, 409]
+  })
+}

@@ -166,7 +166,7 @@ fn save_days(technician: Technician, edit tx: Tx, gauge: Gauge, days: [Day]) {
   claim before summaries.refresh(_, _, _, _) { Tx.insert_all returned _ }
 
   // They aren't committed while an approval is running.
-  claim if succeeds { locks.hold_alone(lock: :findings) called }
+  claim if succeeds { locks.exclude_approvals called }
 
   _ = tx.insert_all(
     technician.days(),
@@ -176,7 +176,7 @@ fn save_days(technician: Technician, edit tx: Tx, gauge: Gauge, days: [Day]) {
   summaries.refresh(technician, edit tx, gauge, Set.of(days.map(day => day.day)))
 
   // This comes last, so that nobody waits while a long file is summarized.
-  locks.hold_alone(edit tx, :findings)
+  locks.exclude_approvals(edit tx)
 }
 
 fn differs(starts_at: Moment) -> error.Error {
