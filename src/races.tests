@@ -112,11 +112,7 @@ fn Edit.make(self, office: Office, turn: Int = 0) {
 // From well before an approval begins until it has ended.
 type TripsLater = Int where -30 <= it <= 130
 
-test "whenever a change comes, it's either seen by an approval or saved after it" (
-  change: Edit,
-  later: TripsLater,
-) {
-  set_time_limit(5m)
+fn race_with_approval(change: Edit, later: TripsLater) {
   with_server(() => {
     office = set_up()
     (approval, shown) = tasks.all(
@@ -138,6 +134,18 @@ test "whenever a change comes, it's either seen by an approval or saved after it
       expect approval.status() == 200
     }
   })
+}
+
+test "whenever a change comes, it's either seen by an approval or saved after it" (
+  change: Edit,
+  later: TripsLater,
+) {
+  set_time_limit(5m)
+  race_with_approval(change, later)
+}
+
+test "each kind of change is tried in the middle of an approval" {
+  race_with_approval(each(Edit.all), 30)
 }
 
 // ## Busy colleagues
@@ -306,7 +314,7 @@ test "a change isn't saved if its token is revoked while it waits" {
   })
 }
 
-// ## Designers at the same time
+// ## Short writes at the same time
 
 // Sends the requests at once, on database connections that are already open.
 fn at_once(calls: [scenarios.Call]) -> List<Reply> {
@@ -324,6 +332,17 @@ test "patches of one culvert all succeed, and none is lost" {
     stored = dana.get("/culverts/1")
     expect stored.text_at("name") == "km 3" and stored.json_at("design.capacity_m3s") != "0.500"
     expect replies.any(reply => reply.body == stored.body)
+  })
+}
+
+test "of gauges that are added at once under one name, one gets it" {
+  with_server(() => {
+    tess = set_up().technician
+    bodies = ["Old Mill", "Old  Mill"].map(
+      name => json.object().put("name", name).put("interval_minutes", 5).finish()
+    )
+    replies = at_once(bodies.map(body => tess.new_request("POST", "/gauges", body)))
+    expect replies.map(reply => reply.status()).sorted() == [201, 409]
   })
 }
 
