@@ -209,8 +209,7 @@ test "whatever colleagues do, an approval is decided without starting over" (
   })
 }
 
-test "a report that has a change has every earlier one" (earlier: Edit, later: TripsLater) {
-  set_time_limit(5m)
+fn race_with_save(earlier: Edit, later: TripsLater) {
   with_server(() => {
     office = set_up()
     dana = office.designer
@@ -233,6 +232,13 @@ test "a report that has a change has every earlier one" (earlier: Edit, later: T
     expect shown.json_at("is_current") == "{has_last}"
   })
 }
+
+test "a report that has a change has every earlier one" (earlier: Edit, later: TripsLater) {
+  set_time_limit(5m)
+  race_with_save(earlier, later)
+}
+
+test "each kind of change is tried in the middle of a save" { race_with_save(each(Edit.all), 25) }
 
 test "a report or a review is made once for its key, and a key is for one request" {
   with_server(() => {
@@ -294,6 +300,25 @@ test "no write is refused for waiting, even if those that wait have every connec
         expect office.reviewer.post("/reports/{id}/review", `{"decision":"reject"}`).status() == 200
       })
     })
+  })
+}
+
+test "a report is saved once for its key, even if waiting writes take the connections meanwhile" {
+  with_server(() => {
+    office = set_up()
+    dana = with_key(office, "once").designer
+    during_slow_approval(office, () => {
+      tasks.each_index(21, turn => {
+        if turn == 0 {
+          expect dana.post("/reports", `{}`).status() == 201
+        } else {
+          wait(20s)
+          Edit.new_culvert.make(office, turn)
+        }
+      })
+    })
+
+    expect dana.post("/reports", `{}`).int_at("id") == 2
   })
 }
 
