@@ -1,11 +1,7 @@
 # Notes
 
 ## Open questions
-1. Should a culvert that's quicker than its gauge's readings have a rating? The ticket that lists such
-   culverts doesn't mention ratings, but rule 9 needs a `fails_at` for each undersized one. So it's rated
-   if any one-reading storm overflows it. Since a rating ignores the design's return period, that
-   includes some that are still unassessed as `gauge_too_coarse`. Leaving them all unrated would take an
-   exception to rule 9.
+None.
 
 ## Rules that must always hold
 1. A year's heaviest burst is the exact sum of its readings, in tenths of a millimeter. It never
@@ -73,7 +69,8 @@
 - A rating's overflow years are those whose maximum, spread over the full duration, overflows it.
 - A culvert is unrated as `longer_than_a_day` when it's unassessed for that, as `gauge_too_coarse` if
   it's quicker than its gauge's readings and no one-reading storm overflows it, and otherwise as
-  `record_too_short` if under two years count.
+  `record_too_short` if under two years count. So a quick culvert can have a rating while it's still
+  unassessed.
 - A flow that equals a culvert's capacity doesn't overflow it.
 - Culverts are ranked by their excess flow in m³/s, across all of a list's roads, and equal excesses
   share a rank. Roads are in the order of their worst culverts, and then of their names, by code
@@ -88,7 +85,7 @@
 - While an approval runs, every load and every change to a road or a culvert waits for it before it's
   saved, even one for another road. If about 14 are waiting at a server, its other requests wait too.
   Saving a report holds nobody up.
-- A review has two minutes, and any other write has longer, so that it outlasts an approval. A change to a
-  road or a culvert gets 401 if its token was revoked while it waited for one.
+- A review has two minutes, and any other write has longer, so that it outlasts an approval. An approval,
+  or a change to a road or a culvert, gets 401 if its token is revoked while it waits for the other.
 - An account has one role for good. An admin can issue anyone's token, so has to be trusted. ADMIN_TOKEN
   can't be revoked, except by restarting with another.

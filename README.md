@@ -39,7 +39,8 @@ api "$rex" /reports/1/review --json '{"decision": "approve"}'
 ```
 
 ### Upgrading
-Don't send loads to old and new builds at the same time, since they may lock a gauge differently.
+Don't send writes to old and new builds at the same time, since they may not take the same locks. A load's
+`Idempotency-Key` doesn't carry over from a build before 84d8016.
 
 If a database was loaded by a build whose maxima have no `covered_minutes`, the server works its years
 out again from the stored readings before it listens. That takes a second or two for each year of
@@ -91,8 +92,12 @@ Cyrillic A, or a name with a zero-width space in it. A name is stored and shown 
 An error is JSON with an `error`, and often a `code` or a `field`. `GET /healthz` needs no token.
 
 A write that's repeated under the same `Idempotency-Key` header within a day gets its first reply, except
-that a token is always new. A report can list about 100,000 undersized or unassessed culverts before it
-runs out of memory, so for more, save one for each road.
+that a token is always new. A report can list about 100,000 undersized or unassessed culverts, and
+may run out of memory with more, so then save one for each road.
+
+Colleagues can keep working while a report is saved or approved. A report has the findings as they stood at
+one moment during its request. A change to readings, roads or culverts is either seen by an approval, or
+waits until that has ended, which takes a few seconds for 16,000 gauges.
 
 ## The method
 1. For each duration, take each usable year's heaviest run of readings that has no gap, starts in
@@ -248,7 +253,6 @@ the readings, and all estimates are made from it.
   second review, the author's or a non-reviewer's.
 - Only tested: The check that a report is current, that it's of the report being approved, that the saved
   status is the one that the reviewer chose, and each route's role.
-- Known gap: That check misses a change that's made while the approval is running (bug 1 in REVIEWS.md).
 
 **7. Longer durations**
 - Proved: Whatever a year's readings are, its summary never has a lighter burst for a longer duration.
@@ -282,7 +286,20 @@ the readings, and all estimates are made from it.
 - Only tested: That each line of an accepted file gives a reading, whatever its notes are, and that each
   reading is counted.
 
+**12. A report's moment**
+- Only tested: That a report is read at one moment, and is saved whatever colleagues write meanwhile.
+
+**13. Changes during an approval**
+- Proved: An approval asks for the lock that keeps changes out before it checks its report. A load that
+  saves days has asked for the one that keeps approvals out.
+- Only tested: That changes to roads and culverts ask for it too, that those locks keep the two apart, and
+  that neither is refused because of the other.
+
 Two tests compare the whole server with independent models. src/loads.tests draws sequences of loads,
 corrections and withdrawals, around New Year and the limit on missing readings, and after each compares
 the readings, years, maxima and storms that are served. test/full_size.py runs the built server on the
 longest file that it takes, and 1,000 culverts with their ratings.
+
+src/races.tests draws changes, and the moments at which they meet a save or an approval.
+test/busy_reports.py races the built server on 16,000 gauges, and needs `psql`. How names are compared, and
+the words of a refused storm, are only tested.

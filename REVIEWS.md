@@ -1,4 +1,6 @@
 # Reviews
+The bugs below have since been fixed, except for the second review's bug 2. The owner has decided that the
+questions change no behavior, except for that review's 3 and 7, whose rules are now in README.md.
 
 ## 2027-01-08, at a6734f6
 There are three small bugs. No depth, flow, verdict or rank differed from README.md's method, and no data
