@@ -228,7 +228,8 @@ fn race_with_save(earlier: Edit, later: TripsLater) {
     )
 
     shown = dana.get("/reports/{saved.int_at("id")}")
-    has_last = shown.json_at("findings.gauges.29.rainfall.rows.0.storms.0.depth_mm") == "140.0"
+    last = shown.int_at("findings.gauges.size") - 1
+    has_last = shown.json_at("findings.gauges.{last}.rainfall.rows.0.storms.0.depth_mm") == "140.0"
     expect shown.json_at("is_current") == "{has_last}"
   })
 }
