@@ -1,8 +1,5 @@
 # Notes
 
-## Open questions
-None.
-
 ## Rules that must always hold
 1. A year's heaviest burst is the exact sum of its readings, in tenths of a millimeter. It never
    bridges a gap, and no run without a gap that starts in that year and lasts at most the duration
@@ -14,26 +11,22 @@ None.
    or assessment shows one.
 4. A culvert whose storm overflows it is always listed as undersized, whichever years that storm
    rests on. So is one whose storm is too rare for the record, if the rarest that the record supports
-   overflows it. For a culvert that's quicker than its gauge's readings, those storms last one reading.
-   The greatest known excess comes first. A culvert is adequate only if its own storm rests on every
-   usable year of its gauge, and its flow doesn't exceed its capacity. Any other is listed as unassessed.
-5. A file of readings is saved whole or not at all, and never changes a stored reading unless the
+   overflows it. The greatest known excess comes first. For a culvert that's quicker than its gauge's
+   readings, those storms last one reading, and the flow is always marked `at_least`. A culvert is
+   adequate only if it isn't that quick, its own storm rests on every usable year of its gauge, and its
+   flow doesn't exceed its capacity. Any other is listed as unassessed.
+5. A file of readings is saved whole or not at all. If it's accepted, every line after its header that
+   isn't blank is counted as added, replaced or unchanged. It never changes a stored reading unless the
    technician asks for that. Estimates always follow the readings as they're stored now.
-6. Only a reviewer approves a report, never its author, and only while it matches the data. What was
-   approved never changes.
+6. A report has the findings as they stood at one moment during its request, and never mixes data from
+   before and after a change. Only a reviewer approves it, never its author, and only while it matches
+   the data. So once it has been shown as pending and out of date, it's never approved unless the data
+   matches it again. What was approved never changes.
 7. A year's maximum never falls as the duration grows. Nor does a storm's depth, for the same return
    period and the same years.
 8. No write is let in on a token that has been revoked or replaced, even if its request began before.
 9. A rating and an assessment never disagree. A culvert is adequate just if its `carries` storm is at
    least as rare as its design's, and undersized just if its `fails_at` storm is no rarer than that.
-10. A culvert that's quicker than its gauge's readings is never called adequate. If it's listed as
-    undersized, its flow is always marked `at_least`.
-11. If a file is accepted, every line after its header that isn't blank is counted as added, replaced
-    or unchanged.
-12. A saved report has the findings as they stood at one moment during its request, and never mixes data
-    from before and after a change.
-13. A report that has been shown as pending and out of date is never approved, unless the data matches it
-    again.
 
 ## Other rules
 - Days and years are in UTC, and a reading starts a whole number of intervals after midnight UTC.
@@ -48,44 +41,25 @@ None.
 - A load that has been let in runs to its end, even if its client leaves or its token is revoked.
 - With `?replace=true`, an empty depth withdraws a stored reading. The old value isn't kept.
 - A window is a whole number of readings, and lasts a day at most.
-- A burst belongs to the year that it starts in, and may run into the next.
 - Of a year's runs with equal totals, its maximum is the longest, and then the earliest.
-- A usable year with no whole window of some length doesn't count for that length, and is listed in
-  `years_without_window`.
-- A T-year storm takes at least T years that count for its duration. If a usable year has no whole
-  window of it, a refusal says how many of the usable years have one.
 - Years with equal maxima get consecutive ranks, with the earlier first.
-- A time of concentration is rounded down to whole readings, or up to one if it's shorter. A culvert is
-  unassessed if that time is over a day before rounding (`longer_than_a_day`). Unless it's known to
-  fail, so is one whose time is under one reading (`gauge_too_coarse`), or else whose storm is refused
-  (`record_too_short`).
-- A culvert that's known to fail in a commoner storm than its own shows the demand of the record's
-  rarest storm, with `"at_least": true`, and is ranked by that excess. So is one that's known to fail in
-  a one-reading storm that outlasts its time of concentration, with that storm's demand. Its rating's
-  `fails_at` is marked too. No other demand has that field.
-- A rating tries every whole return period from 2 to the number of years that count for the culvert's
-  duration, whatever its design's is. It carries none if a usable year has no whole window, or if the
-  culvert is quicker than its gauge's readings.
-- A rating's overflow years are those whose maximum, spread over the full duration, overflows it.
-- A culvert is unrated as `longer_than_a_day` when it's unassessed for that, as `gauge_too_coarse` if
-  it's quicker than its gauge's readings and no one-reading storm overflows it, and otherwise as
-  `record_too_short` if under two years count. So a quick culvert can have a rating while it's still
-  unassessed.
-- A flow that equals a culvert's capacity doesn't overflow it.
-- Culverts are ranked by their excess flow in m³/s, across all of a list's roads, and equal excesses
-  share a rank. Roads are in the order of their worst culverts, and then of their names, by code
-  point, so "Z" comes before "a" and "Route 10" before "Route 9".
-- The names of gauges, of roads, and of a road's culverts are unique, as README.md compares them.
-  Namesakes that are already stored stay, and such a culvert can still be changed. Gauges and roads
-  can't be changed or removed.
-- A reviewer approves a report: a saved copy of the list, for one road or for all, with the rainfall
-  tables of its culverts' gauges.
+- If a usable year has no whole window of a refused storm's duration, the refusal says how many of the
+  usable years have one.
+- A culvert is unassessed as `longer_than_a_day` if its time of concentration is over a day before
+  rounding.
+- Ranks run across all of a list's roads. Roads that tie are in the order of their names by code point,
+  so "Z" comes before "a" and "Route 10" before "Route 9".
+- Two stored names may count as the same, if an older build let them in. Such a culvert can still be
+  changed, and keep its name.
+- Gauges and roads can't be changed or removed.
 - A report is reviewed once. It's out of date when anything that it shows would now be different,
   and can then only be rejected. One that's already approved stays approved.
 - While an approval runs, every load and every change to a road or a culvert waits for it before it's
   saved, even one for another road. If about 14 are waiting at a server, its other requests wait too.
   Saving a report holds nobody up.
-- A review has two minutes, and any other write has longer, so that it outlasts an approval. An approval,
-  or a change to a road or a culvert, gets 401 if its token is revoked while it waits for the other.
-- An account has one role for good. An admin can issue anyone's token, so has to be trusted. ADMIN_TOKEN
-  can't be revoked, except by restarting with another.
+- A review has two minutes, and any other write has longer, so that it outlasts an approval.
+- An approval, or a change to a road or a culvert, gets 401 if its token is revoked while it waits for
+  the other.
+- An account has one role for good.
+- An admin can issue anyone's token, so has to be trusted. ADMIN_TOKEN can't be revoked, except by
+  restarting with another.

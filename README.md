@@ -217,13 +217,18 @@ the readings, and all estimates are made from it.
 
 **4. The list**
 - Proved: The list assesses each culvert that's read once, on the record that's read for its own gauge.
-  Rule 10 covers one that's quicker than its gauge, and the next two points cover the others.
+  The next two points cover a culvert that isn't quicker than its gauge.
 - Proved: If the record gives a culvert's storm, it's undersized just if that storm's unrounded flow
   exceeds its capacity, whichever years the storm rests on. One that carries the flow is adequate if
   every usable year gave the storm a maximum, and `gaps_too_frequent` if not.
 - Proved: If its storm is too rare for the record, it's undersized just if a storm that the record does
   give for its duration overflows it, and otherwise unassessed. An undersized one shows the flow of the
-  record's rarest storm, marked `at_least`. No other assessment has that mark, except under rule 10.
+  record's rarest storm, marked `at_least`. No other assessment has that mark, except a quick culvert's.
+- Proved: A quick culvert is never adequate. It's undersized just if the one-reading storm of its own
+  return period overflows it, or the record's rarest if its own is too rare. It then shows that
+  storm's flow, marked `at_least`. Otherwise it's `gauge_too_coarse`.
+- Assumed: That a shorter burst is at least as intense. If the rain came at both ends of a reading, that
+  can be false, and the true flow can be less than the `at_least` one.
 - Proved: Each road that's read gets one list, which has all of its undersized and unassessed culverts,
   and counts only the rest as adequate. The greatest excess comes first, and a rank is one more than
   the number of culverts with a greater one. Roads are in the order of their worst culverts, and then
@@ -245,6 +250,8 @@ the readings, and all estimates are made from it.
   keeps other loads out, and that a file's days and summaries are saved together or not at all, through
   races, crashes and lost replies. Also that a long load isn't refused because another gauge is being
   loaded, and doesn't hold up reads.
+- Only tested: That each line of an accepted file gives a reading, whatever its notes are, and that each
+  reading is counted.
 
 **6. Reports**
 - Proved: A request to approve is saved only after a check that a report is current has passed. Only
@@ -253,6 +260,11 @@ the readings, and all estimates are made from it.
   second review, the author's or a non-reviewer's.
 - Only tested: The check that a report is current, that it's of the report being approved, that the saved
   status is the one that the reviewer chose, and each route's role.
+- Only tested: That a report is read at one moment, and is saved whatever colleagues write meanwhile.
+- Proved: An approval asks for the lock that keeps changes out before it checks its report. A load that
+  saves days has asked for the one that keeps approvals out.
+- Only tested: That changes to roads and culverts ask for it too, that those locks keep the two apart, and
+  that neither is refused because of the other.
 
 **7. Longer durations**
 - Proved: Whatever a year's readings are, its summary never has a lighter burst for a longer duration.
@@ -274,26 +286,6 @@ the readings, and all estimates are made from it.
   commoner than `carries` overflows it.
 - Only tested: Which reason an unrated culvert gets, that the routes rate each culvert on its own
   gauge's record, and the order and pages of `GET /ratings`.
-
-**10. Culverts that are quicker than their gauge**
-- Proved: Such a culvert is never adequate. It's undersized just if the one-reading storm of its own
-  return period overflows it, or the record's rarest if its own is too rare. It then shows that
-  storm's flow, marked `at_least`. Otherwise it's `gauge_too_coarse`.
-- Assumed: That a shorter burst is at least as intense. If the rain came at both ends of a reading, that
-  can be false, and the true flow can be less than the `at_least` one.
-
-**11. A file's lines**
-- Only tested: That each line of an accepted file gives a reading, whatever its notes are, and that each
-  reading is counted.
-
-**12. A report's moment**
-- Only tested: That a report is read at one moment, and is saved whatever colleagues write meanwhile.
-
-**13. Changes during an approval**
-- Proved: An approval asks for the lock that keeps changes out before it checks its report. A load that
-  saves days has asked for the one that keeps approvals out.
-- Only tested: That changes to roads and culverts ask for it too, that those locks keep the two apart, and
-  that neither is refused because of the other.
 
 Two tests compare the whole server with independent models. src/loads.tests draws sequences of loads,
 corrections and withdrawals, around New Year and the limit on missing readings, and after each compares
