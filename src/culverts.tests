@@ -1,22 +1,13 @@
 import keys
-import server/scenarios { TestClient }
+import server/scenarios
 import ./scene { culvert_json, test_keys, with_server }
 
 with scenarios
 with Keys, keys.KeyChecks = test_keys()
 
-// Adds gauge 1, and roads 1 and 2.
-fn set_up() -> TestClient {
-  _ = scene.add_gauge(scene.add_account("tess", :technician), "Mill Creek", 1440)
-  dana = scene.add_account("dana", :designer)
-  expect dana.post("/roads", `{"name":"Route 9"}`).body == `{"id":1,"name":"Route 9"}`
-  expect dana.post("/roads", `{"name":"Ridge Road"}`).status() == 201
-  dana
-}
-
 test "a designer records, changes and removes a culvert" {
   with_server(() => {
-    dana = set_up()
+    dana = scene.set_up_two_roads().designer
     added = dana.post("/culverts", culvert_json(1, "km 4", "0.5"))
     expect added.status() == 201 and dana.get("/culverts/1").body == added.body
 
@@ -35,8 +26,8 @@ test "a designer records, changes and removes a culvert" {
 
 test "a road's name is unique, and so is a culvert's on its road" {
   with_server(() => {
-    dana = set_up()
-    expect dana.post("/roads", `{"name":"ROUTE 9"}`).text_at("code") == "name_taken"
+    dana = scene.set_up_two_roads().designer
+    expect scene.add_road(dana, "ROUTE 9").text_at("code") == "name_taken"
     expect dana.get("/roads").int_at("items.size") == 2
 
     expect dana.post("/culverts", culvert_json(1, "km 4", "1")).status() == 201
@@ -48,7 +39,7 @@ test "a road's name is unique, and so is a culvert's on its road" {
 
 test "a value that makes no sense is refused, and named" {
   with_server(() => {
-    dana = set_up()
+    dana = scene.set_up_two_roads().designer
     expect dana.post("/culverts", culvert_json(3, "km 4", "1")).text_at("field") == "road_id"
     expect dana.post("/culverts", culvert_json(1, "km 4", "1")).status() == 201
     expect dana.patch("/culverts/1", `{"gauge_id":2}`).text_at("field") == "gauge_id"

@@ -2,7 +2,7 @@ import keys
 import server/scenarios { Reply, TestClient, anonymous }
 import ./flow { Demand, Design }
 import ./scene {
-  Office, add_culvert, fifty_year_pipe, quick_pipe, set_up_hourly, six_years, test_keys,
+  Office, add_culvert, fifty_year_pipe, quick_pipe, set_up_office, six_years, test_keys,
   with_server,
 }
 
@@ -20,13 +20,13 @@ fn listed(reply: Reply) -> List<Text> {
 
 test "undersized culverts are listed by road, with the worst first" {
   with_server(() => {
-    dana = scene.set_up_office().designer
+    dana = scene.set_up_two_roads().designer
     add_culvert(dana, 1, "slight", "0.999")
     add_culvert(dana, 1, "full", "1")
     add_culvert(dana, 1, "half", "0.5")
     add_culvert(dana, 2, "tied", "0.5")
     add_culvert(dana, 2, "worst", "0.1")
-    _ = dana.post("/roads", `{"name":"Airport Road"}`)
+    _ = scene.add_road(dana, "Airport Road")
 
     all = dana.get("/undersized")
     expect listed(all) == [
@@ -48,7 +48,7 @@ test "undersized culverts are listed by road, with the worst first" {
 
 test "each culvert is assessed by its own gauge, or listed with the reason that it can't be" {
   with_server(() => {
-    office = scene.set_up_office()
+    office = scene.set_up_two_roads()
     dana = office.designer
     _ = scene.add_gauge(office.technician, "Unread", 60)
     for name in ["known", "quick", "rare", "elsewhere"] { add_culvert(dana, 1, name, "0.5") }
@@ -67,7 +67,7 @@ test "each culvert is assessed by its own gauge, or listed with the reason that 
 
 test "the list follows a corrected reading" {
   with_server(() => {
-    office = scene.set_up_office()
+    office = scene.set_up_two_roads()
     add_culvert(office.designer, 1, "km 4", "1")
     expect listed(office.designer.get("/undersized")) == []
     _ = scene.upload(office.technician, 1, "2021-06-01T00:00:00Z,140", replaces: true)
@@ -77,15 +77,15 @@ test "the list follows a corrected reading" {
 
 test "ranks run across gauges, and roads that tie are in the order of their names" {
   with_server(() => {
-    office = scene.set_up_office()
+    office = scene.set_up_two_roads()
     (tess, dana) = (office.technician, office.designer)
 
     // Gauge 2 has the same years as gauge 1, and twice its storm.
     expect scene.add_gauge(tess, "High Moor", 1440).status() == 201
-    lines = scene.dry_years(2020, 2021, 1440).replace(",0", ",200")
+    lines = scene.dry_years(2020, 2021, 1440).join("\n").replace(",0", ",200")
     expect scene.upload(tess, 2, lines).int_at("added") == 731
 
-    expect dana.post("/roads", `{"name":"Airport Road"}`).status() == 201
+    expect scene.add_road(dana, "Airport Road").status() == 201
     add_culvert(dana, 1, "moor", "1.5")
     add_culvert(dana, 1, "creek", "0.6")
     add_culvert(dana, 2, "moor", "1.6")
@@ -109,24 +109,10 @@ test "ranks run across gauges, and roads that tie are in the order of their name
 
 // ## Storms that leave out usable years
 
-// Adds road 1 and the hourly gauge 1. Its wet years are 2020 and 2021, and they lack one reading in
-// every `gap_every`.
+// The gauge's wet years are 2020 and 2021, and they lack one hourly reading in every `gap_every`.
 fn set_up_gaps(gap_every: Int) -> Office {
-  var lines = scene.dry_years(2018, 2019, 60)
-  for at, line in scene.dry_years(2020, 2021, 60).lines() {
-    if at % gap_every != 0 { lines.add("{line}\n") }
-  }
-
-  for (year, depth_mm) in [(2018, 10), (2019, 10), (2020, 90), (2021, 90)] {
-    noon = "{year}-06-01T12:00:00.000Z"
-    lines = lines.replace("{noon},0", "{noon},{depth_mm}")
-  }
-
-  office = scene.add_staff()
-  expect scene.add_gauge(office.technician, "Mill Creek", 60).status() == 201
-  expect scene.upload(office.technician, 1, lines).status() == 200
-  expect office.designer.post("/roads", `{"name":"Route 9"}`).status() == 201
-  office
+  wet_years = scene.with_gaps(scene.june_storms(2020, 60, [90, 90]), gap_every)
+  set_up_office(60, scene.june_storms(2018, 60, [10, 10]) + wet_years)
 }
 
 const pipe = Design {
@@ -233,7 +219,7 @@ const too_short: Str = `{"unassessed":"record_too_short"}`
 
 test "a culvert that the record's rarest storm overflows is ranked by that excess" {
   with_server(() => {
-    dana = set_up_hourly(six_years()).designer
+    dana = set_up_office(60, six_years()).designer
     scene.add_seven_pipes(dana)
 
     demand = `{"storm":{"minutes":60,"return_period_years":6,"depth_mm":58.4,`
@@ -264,7 +250,7 @@ test "a culvert that the record's rarest storm overflows is ranked by that exces
 
 test "a known failure counts toward its road's place" {
   with_server(() => {
-    dana = scene.set_up_office().designer
+    dana = scene.set_up_two_roads().designer
     add_culvert(dana, 1, "common", "0.6")
     add_culvert(dana, 2, "rare", "0.5")
     expect dana.patch("/culverts/2", `{"design":{"return_period_years":50}}`).status() == 200
@@ -278,7 +264,7 @@ const slow_pipe = Design { ..fifty_year_pipe, concentration_minutes: 690, draina
 
 test "a culvert can be known to fail on a part of the record" {
   with_server(() => {
-    dana = set_up_hourly(scene.six_years_with_gaps()).designer
+    dana = set_up_office(60, scene.six_years_with_gaps()).designer
     reply = assess_new(dana, "small", slow_pipe)
     expect reply.int_at("undersized.storm.return_period_years") == 5
     expect reply.json_at("undersized.storm.depth_mm") == "58.0"
@@ -297,7 +283,7 @@ const too_coarse: Str = `{"unassessed":"gauge_too_coarse"}`
 
 test "a quick culvert that one reading's storm overflows is undersized by at least that much" {
   with_server(() => {
-    dana = set_up_hourly(six_years()).designer
+    dana = set_up_office(60, six_years()).designer
     demand = `{"storm":{"minutes":60,"return_period_years":4,"depth_mm":52.5,`
       + `"intensity_mm_per_hour":52.5},"flow_m3s":2.625,"excess_m3s":0.125,`
       + `"percent_of_capacity":105`
@@ -314,7 +300,7 @@ test "a quick culvert that one reading's storm overflows is undersized by at lea
 
 test "a quick culvert that carries one reading's storm is still unassessed" {
   with_server(() => {
-    dana = set_up_hourly(six_years()).designer
+    dana = set_up_office(60, six_years()).designer
     expect assess_new(dana, "full", Design { ..quick_pipe, capacity_m3s: 2.625 }).body == too_coarse
     expect assess_new(dana, "common", Design { ..quick_pipe, return_period_years: 3 }).body
       == too_coarse
@@ -328,7 +314,7 @@ test "a quick culvert that carries one reading's storm is still unassessed" {
 
 test "a quick culvert with a rare storm is tried against the record's rarest" {
   with_server(() => {
-    dana = set_up_hourly(six_years()).designer
+    dana = set_up_office(60, six_years()).designer
     rare = Design { ..quick_pipe, return_period_years: 50 }
     reply = assess_new(dana, "small", rare)
     expect reply.int_at("undersized.storm.return_period_years") == 6
@@ -342,7 +328,7 @@ test "a quick culvert with a rare storm is tried against the record's rarest" {
 
 test "one year doesn't show that a quick culvert fails" {
   with_server(() => {
-    dana = set_up_hourly(six_years().filter(line => line.starts_with("2016"))).designer
+    dana = set_up_office(60, six_years().filter(line => line.starts_with("2016"))).designer
     small = Design { ..quick_pipe, capacity_m3s: 1, return_period_years: 50 }
     expect assess_new(dana, "km 4", small).body == too_coarse
     expect rating_of(dana, 1) == "gauge_too_coarse"
@@ -351,13 +337,7 @@ test "one year doesn't show that a quick culvert fails" {
 
 test "at a daily gauge, a quick culvert is tried against a whole day's storm" {
   with_server(() => {
-    office = scene.add_staff()
-    (tess, dana) = (office.technician, office.designer)
-    noons = six_years().filter(line => line.contains("T12:"))
-    expect scene.add_gauge(tess, "Mill Creek", 1440).status() == 201
-    expect scene.upload(tess, 1, noons.join("\n").replace("T12:", "T00:")).status() == 200
-    expect dana.post("/roads", `{"name":"Route 9"}`).status() == 201
-
+    dana = set_up_office(1440, scene.june_storms(2015, 1440, [30, 60, 10, 50, 20, 40])).designer
     wide = Design { ..quick_pipe, concentration_minutes: 600, drainage_area_ha: 864 }
     expect assess_new(dana, "quick", wide).body
       == `{"undersized":{"storm":{"minutes":1440,"return_period_years":4,"depth_mm":52.5,`
@@ -370,7 +350,7 @@ test "at a daily gauge, a quick culvert is tried against a whole day's storm" {
 
 test "quick culverts are ranked among the others, in the list and in a new report" {
   with_server(() => {
-    dana = set_up_hourly(six_years()).designer
+    dana = set_up_office(60, six_years()).designer
     _ = scene.add_design(dana, "quick", quick_pipe)
     _ = scene.add_design(dana, "60 minutes", Design { ..quick_pipe, concentration_minutes: 60 })
     _ = scene.add_design(dana, "50-year", Design { ..quick_pipe, return_period_years: 50 })
@@ -397,7 +377,7 @@ test "quick culverts are ranked among the others, in the list and in a new repor
 
 test "a quick culvert counts toward its road's place" {
   with_server(() => {
-    dana = scene.set_up_office().designer
+    dana = scene.set_up_two_roads().designer
     add_culvert(dana, 1, "slow", "0.6")
     add_culvert(dana, 2, "quick", "0.5")
     expect dana.patch("/culverts/2", `{"design":{"concentration_minutes":1439}}`).status() == 200
@@ -423,7 +403,7 @@ fn rating_of(client: TestClient, id: Int) -> Text {
 
 test "a rating has the rarest storm that's carried and the commonest that isn't" {
   with_server(() => {
-    dana = set_up_hourly(six_years()).designer
+    dana = set_up_office(60, six_years()).designer
     scene.add_seven_pipes(dana)
 
     // These only differ in their return periods.
@@ -455,7 +435,7 @@ test "a rating has the rarest storm that's carried and the commonest that isn't"
 
 test "a culvert carries nothing on a part of the record, but can fail on it" {
   with_server(() => {
-    dana = set_up_hourly(scene.six_years_with_gaps()).designer
+    dana = set_up_office(60, scene.six_years_with_gaps()).designer
     _ = scene.add_design(dana, "small", slow_pipe)
     expect rating_of(dana, 1) == "carries none, fails at 4 (55.0 mm, 2.750), [2016]"
 
@@ -468,7 +448,7 @@ test "a culvert carries nothing on a part of the record, but can fail on it" {
 
 test "a culvert can carry a storm that leaves out an excluded year" {
   with_server(() => {
-    dana = set_up_hourly(six_years().filter(line => not line.starts_with("2016"))).designer
+    dana = set_up_office(60, six_years().filter(line => not line.starts_with("2016"))).designer
     expect assess_new(dana, "km 4", fifty_year_pipe).body == too_short
     expect rating_of(dana, 1) == "carries 5 (48.0 mm, 2.400), fails at none, []"
     reply = dana.get("/culverts/1/rating")
@@ -479,7 +459,7 @@ test "a culvert can carry a storm that leaves out an excluded year" {
 
 test "a culvert with no storm to try is unrated, and says why" {
   with_server(() => {
-    office = set_up_hourly(six_years().filter(line => line.starts_with("2016")))
+    office = set_up_office(60, six_years().filter(line => line.starts_with("2016")))
     dana = office.designer
     expect assess_new(dana, "km 4", fifty_year_pipe).body == too_short
     reply = dana.get("/culverts/1/rating")
@@ -496,7 +476,7 @@ test "a culvert with no storm to try is unrated, and says why" {
 
 test "a quick culvert's rating says where it's known to fail, and never what it carries" {
   with_server(() => {
-    dana = set_up_hourly(six_years()).designer
+    dana = set_up_office(60, six_years()).designer
 
     // The 3-year culvert is unassessed, and the others are undersized.
     for years in [3, 4, 50] {
@@ -519,7 +499,7 @@ test "a quick culvert's rating says where it's known to fail, and never what it 
 
 test "a rating follows a corrected reading" {
   with_server(() => {
-    office = set_up_hourly(six_years())
+    office = set_up_office(60, six_years())
     (tess, dana) = (office.technician, office.designer)
     _ = scene.add_design(dana, "km 4", fifty_year_pipe)
     expect rating_of(tess, 1) == "carries 3 (46.7 mm, 2.335), fails at 4 (52.5 mm, 2.625), [2016]"
@@ -542,9 +522,9 @@ fn checked_ratings(client: TestClient, query: Str) -> Page<RatedCulvert> {
 
 test "ratings are listed by road, a page at a time" {
   with_server(() => {
-    dana = set_up_hourly(six_years()).designer
+    dana = set_up_office(60, six_years()).designer
     scene.add_seven_pipes(dana)
-    expect dana.post("/roads", `{"name":"Valley Road"}`).status() == 201
+    expect scene.add_road(dana, "Valley Road").status() == 201
     add_culvert(dana, 2, "elsewhere", "1")
     expect checked_ratings(dana, "?road_id=1").items.size == 7
     expect checked_ratings(dana, "").items.size == 8
@@ -563,7 +543,7 @@ test "ratings are listed by road, a page at a time" {
 
 test "ratings keep their culverts' order when their gauges alternate" {
   with_server(() => {
-    office = scene.set_up_office()
+    office = scene.set_up_two_roads()
     dana = office.designer
     expect scene.add_gauge(office.technician, "Unread", 60).status() == 201
     for name in ["c", "b", "a"] { add_culvert(dana, 1, name, "1") }

@@ -204,7 +204,6 @@ fn Model.new(tess: TestClient) -> Model {
 
   missing: Int? = none
   var model = Model { readings: List.filled(position_of(new_year(2025)), missing) }
-  expect scene.add_gauge(tess, "Mill Creek", interval).status() == 201
   model.send(tess, lines, replaces: false)
   model
 }
@@ -231,7 +230,7 @@ fn Model.play(edit self, tess: TestClient, step: Step) {
 test "what's served follows the stored readings through any loads" (steps: Steps) {
   set_time_limit(5m)
   with_server(() => {
-    tess = scene.add_account("tess", :technician)
+    tess = scene.set_up_gauge(interval)
     var model = Model(tess)
     for step in steps { model.play(tess, step) }
   })
@@ -239,7 +238,7 @@ test "what's served follows the stored readings through any loads" (steps: Steps
 
 test "a year's only window of a day comes and goes with a reading on the next New Year's Day" {
   with_server(() => {
-    tess = scene.add_account("tess", :technician)
+    tess = scene.set_up_gauge(interval)
     var model = Model(tess)
     whole_day = "/gauges/1/maxima?minutes=1440"
 
@@ -254,7 +253,7 @@ test "a year's only window of a day comes and goes with a reading on the next Ne
 
 test "one withdrawal too many excludes a year, and one load brings it back" {
   with_server(() => {
-    tess = scene.add_account("tess", :technician)
+    tess = scene.set_up_gauge(interval)
     var model = Model(tess)
     last = Spell { near: :start_of_2021, offset: -1, length: 1 }
 

@@ -1,5 +1,4 @@
 // Tests of every route at once.
-import json
 import keys
 import server/access_test { Customer }
 import server/scenarios
@@ -15,7 +14,7 @@ fn set_up_team(name: Str) -> Customer {
   reviewer = scene.add_account("{name} reviewer", :reviewer)
 
   gauge = scene.add_gauge(technician, "{name} gauge", 1440).int_at("id")
-  lines = scene.dry_years(2020, 2021, 1440)
+  lines = scene.dry_years(2020, 2021, 1440).join("\n")
   expect scene.upload(technician, gauge, lines, replaces: true).status() == 200
   for path in [
     "readings/2020-06-01", "maxima?minutes=1440", "storm?minutes=1440&return_period_years=2",
@@ -23,7 +22,7 @@ fn set_up_team(name: Str) -> Customer {
     expect designer.get("/gauges/{gauge}/{path}").status() == 200
   }
 
-  road = designer.post("/roads", json.object().put("name", "{name} road").finish()).int_at("id")
+  road = scene.add_road(designer, "{name} road").int_at("id")
   scene.add_culvert(designer, road, "{name} culvert", "1")
   report = designer.post("/reports", `{}`).int_at("id")
   expect reviewer.post("/reports/{report}/review", `{"decision":"approve"}`).status() == 200

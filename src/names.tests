@@ -21,13 +21,13 @@ test "a name is taken in any case, with any spaces, and however its accents are 
     ("Route 7", each("Route  7", "Route\u{a0}7", "Route\t7", "Route\n7")),
   )
   with_server(() => {
-    office = scene.set_up_office()
+    office = scene.set_up_two_roads()
     (tess, dana) = (office.technician, office.designer)
     expect scene.add_gauge(tess, first, 5).status() == 201
     expect scene.add_gauge(tess, second, 5).status() == 409
 
-    expect dana.post("/roads", named(first)).status() == 201
-    expect dana.post("/roads", named(second)).text_at("code") == "name_taken"
+    expect scene.add_road(dana, first).status() == 201
+    expect scene.add_road(dana, second).text_at("code") == "name_taken"
 
     for name in [first, "km 4"] { scene.add_culvert(dana, 1, name, "1") }
     expect dana.post("/culverts", culvert_json(1, second, "1")).text_at("code") == "name_taken"
@@ -38,21 +38,21 @@ test "a name is taken in any case, with any spaces, and however its accents are 
 
 test "a name is kept as it was sent, and a space still counts" {
   with_server(() => {
-    dana = scene.set_up_office().designer
-    for name in ["Route9", "Mill  Road"] { expect dana.post("/roads", named(name)).status() == 201 }
+    dana = scene.set_up_two_roads().designer
+    for name in ["Route9", "Mill  Road"] { expect scene.add_road(dana, name).status() == 201 }
     expect dana.get("/roads").text_at("items.3.name") == "Mill  Road"
   })
 }
 
 test "of those who add a name at the same time, one gets it" {
   with_server(() => {
-    office = scene.set_up_office()
+    office = scene.set_up_two_roads()
     spellings = ["Straße", "Straße", "STRASSE"]
     statuses = tasks.map_index(9, i => {
       name = spellings[i % 3]
       match i / 3 {
         0 => scene.add_gauge(office.technician, name, 5).status()
-        1 => office.designer.post("/roads", named(name)).status()
+        1 => scene.add_road(office.designer, name).status()
         else => office.designer.post("/culverts", culvert_json(1, name, "1")).status()
       }
     })
@@ -63,7 +63,7 @@ test "of those who add a name at the same time, one gets it" {
 
 test "a culvert that already shares its name can still be changed" {
   with_server(() => {
-    dana = scene.set_up_office().designer
+    dana = scene.set_up_two_roads().designer
     for name in ["Straße", "km 4"] { scene.add_culvert(dana, 1, name, "1") }
     with db.Pool = db.new_pool(), db.Db = test_db.of_scene() {
       expect db.execute(db.unchecked("update culvert set name = 'STRASSE' where id = 2")) == 1
@@ -75,7 +75,7 @@ test "a culvert that already shares its name can still be changed" {
 
 test "namesakes that an older build stored stay, and so does their report" {
   with_server(() => {
-    office = scene.set_up_office()
+    office = scene.set_up_two_roads()
     dana = office.designer
     for name in ["km 4", "km 5"] { scene.add_culvert(dana, 1, name, "0.5") }
     with db.Pool = db.new_pool(), db.Db = test_db.of_scene() {

@@ -18,7 +18,7 @@ const trip = 10ms
 // readings. Road 2 has a culvert at each gauge in between, and gauge 31 has none. Report 1 is for
 // all roads, so its findings take about 60 trips.
 fn set_up() -> Office {
-  office = scene.set_up_office()
+  office = scene.set_up_two_roads()
   for name in ["km 4", "km 5"] { scene.add_culvert(office.designer, 1, name, "0.5") }
   statements: List<Sql> = [
     "insert into gauge (name, interval_minutes) select n, 1440 from generate_series(2, 31) n",
@@ -97,7 +97,7 @@ fn Edit.make(self, office: Office, turn: Int = 0) {
     :capacity => dana.patch("/culverts/1", "\{\"design\":\{\"capacity_m3s\":0.{499 - turn}}}")
     :new_culvert => dana.post("/culverts", scene.culvert_json(1, "km {6 + turn}", "0.5"))
     :removed_culvert => dana.delete("/culverts/{4 + turn}")
-    :new_road => dana.post("/roads", json.object().put("name", "Lane {turn}").finish())
+    :new_road => scene.add_road(dana, "Lane {turn}")
     :drizzle => upload(tess, 1, "2020-07-01T00:00:00Z,1", replaces: true)
     :unused_gauge => correct(office, 31, 150 + turn)
     :same_capacity => dana.patch("/culverts/3", `{"design":{"capacity_m3s":1}}`)
@@ -257,7 +257,7 @@ test "a report or a review is made once for its key, and a key is for one reques
 
     for other in [
       dana.post("/reports", `{"road_id":1}`),
-      dana.post("/roads", `{"name":"Mill Road"}`),
+      scene.add_road(dana, "Mill Road"),
       approve(rex, saves[0].int_at("id")),
     ] {
       expect other.text_at("code") == "key_reused" and other.contains("x-key-conflict")

@@ -1,18 +1,13 @@
 import keys
 import tasks
 import server/scenarios { TestClient, wait }
-import ./scene { dry_years, test_keys, upload, with_server }
+import ./scene { Office, dry_years, set_up_gauge, set_up_office, test_keys, upload, with_server }
 
 with scenarios
 with Keys, keys.KeyChecks = test_keys()
 
-// Adds gauge 1, which has had no rain in these years.
-fn set_up(first: Year, last: Year, interval_minutes: Int = 360) -> TestClient {
-  tess = scene.add_account("tess", :technician)
-  expect scene.add_gauge(tess, "Mill Creek", interval_minutes).status() == 201
-  expect upload(tess, 1, dry_years(first, last, interval_minutes)).status() == 200
-  tess
-}
+// Gauge 1 is read every six hours, and has had no rain in these years.
+fn set_up(first: Year, last: Year) -> TestClient { set_up_gauge(360, dry_years(first, last, 360)) }
 
 // Each reading is like "2021-06-01T06,2.5".
 fn correct(tess: TestClient, readings: [Str]) {
@@ -49,7 +44,7 @@ test "a window bridges neither a withdrawn reading nor a day that was never load
     correct(tess, ["2020-06-01T00,30", "2020-06-01T06,", "2020-06-01T12,40"])
 
     lines = dry_years(2021, 2021, 360)
-    _ = upload(tess, 1, lines.lines().filter(line => not line.starts_with("2021-06-02")).join("\n"))
+    _ = upload(tess, 1, lines.filter(line => not line.starts_with("2021-06-02")).join("\n"))
     correct(tess, ["2021-06-01T18,20", "2021-06-03T00,25"])
     expect ranked(tess, 1440) == ["2020 40.0", "2021 25.0"]
   })
@@ -101,7 +96,7 @@ test "a storm is estimated only while the record supports it" {
     expect shown.json_at("rows.0.refused_return_periods") == "[5,10,25,50,100]"
 
     // Withdrawing 147 of a year's 1460 readings excludes it.
-    withdrawn = dry_years(2021, 2021, 360).replace(",0", ",").lines().first_items(147).join("\n")
+    withdrawn = dry_years(2021, 2021, 360).first_items(147).join("\n").replace(",0", ",")
     expect upload(tess, 1, withdrawn, replaces: true).int_at("replaced") == 147
     expect tess.get("{storm}3").status() == 422
     expect tess.get("{storm}2").json_at("depth_mm") == "15.0"
@@ -130,12 +125,15 @@ fn has_new_storm(tess: TestClient) -> List<Bool> {
   })
 }
 
-// Tries many faults, or only those in `replay`.
+// Tries many faults, or only those in `replay`, which have to cut the client off.
 fn load_with_faults(replay: Str = "") {
   with_server(() => {
     tess = set_up(2020, 2020)
     lines = "2020-06-01T18:00:00Z,1\n2020-06-02T00:00:00Z,2"
     reply = simulate(replay: replay, () => upload(tess, 1, lines, replaces: true))
+
+    // After any change to the set-up, the same replay may give other faults.
+    if not replay.is_empty() { expect reply.end is :truncated }
 
     // A load whose client was cut off goes on, and may be saved between two of these reads.
     at_once = has_new_storm(tess)
@@ -162,11 +160,11 @@ test "a load that outlasts its connection is saved whole" {
 
 // ## Storms beside gaps
 
-// Adds gauge 1, which is read every hour, and has had no rain in 2020 or 2021 but these readings.
-fn set_up_hourly(readings: [Str]) -> TestClient {
-  tess = set_up(2020, 2021, interval_minutes: 60)
-  correct(tess, readings)
-  tess
+// Gauge 1 is read every hour, and has had no rain in 2020 or 2021 but these readings.
+fn set_up_showers(readings: [Str]) -> Office {
+  office = set_up_office(60, dry_years(2020, 2021, 60))
+  correct(office.technician, readings)
+  office
 }
 
 // Returns a line for each year, with the wettest first.
@@ -188,7 +186,7 @@ const three_hour_storm: Str = "/gauges/1/storm?minutes=180&return_period_years=2
 
 test "a storm between two gaps counts for the longer durations too" {
   with_server(() => {
-    tess = set_up_hourly(storms_between_gaps)
+    tess = set_up_showers(storms_between_gaps).technician
     for minutes in [120, 180, 1440] { expect ranked(tess, minutes) == ["2020 80.0", "2021 80.0"] }
     expect runs(tess, 180) == ["80.0 from 2020-06-01T04 for 120", "80.0 from 2021-06-01T04 for 120"]
 
@@ -200,9 +198,7 @@ test "a storm between two gaps counts for the longer durations too" {
 
 test "a culvert that a storm between two gaps overflows is undersized" {
   with_server(() => {
-    _ = set_up_hourly(storms_between_gaps)
-    dana = scene.add_account("dana", :designer)
-    expect dana.post("/roads", `{"name":"Route 9"}`).status() == 201
+    dana = set_up_showers(storms_between_gaps).designer
     culvert = """
       \{"road_id": 1, "gauge_id": 1, "name": "km 4", "design": \{
         "capacity_m3s": 1, "drainage_area_ha": 100, "runoff_fraction": 0.5,
@@ -219,7 +215,7 @@ test "a culvert that a storm between two gaps overflows is undersized" {
 
 test "filling a gap lengthens the run" {
   with_server(() => {
-    tess = set_up_hourly(storms_between_gaps)
+    tess = set_up_showers(storms_between_gaps).technician
     expect upload(tess, 1, "2021-06-01T06:00:00Z,5.0").status() == 200
     expect runs(tess, 180) == ["85.0 from 2021-06-01T04 for 180", "80.0 from 2020-06-01T04 for 120"]
     expect tess.get(three_hour_storm).json_at("depth_mm") == "82.5"
@@ -228,31 +224,33 @@ test "filling a gap lengthens the run" {
 
 test "two runs aren't joined across a gap" {
   with_server(() => {
-    tess =
-      set_up_hourly(["2021-06-01T04,30", "2021-06-01T05,", "2021-06-01T06,40", "2021-06-01T07,"])
+    tess = set_up_showers([
+      "2021-06-01T04,30", "2021-06-01T05,", "2021-06-01T06,40", "2021-06-01T07,",
+    ]).technician
     expect runs(tess, 180)[0] == "40.0 from 2021-06-01T06 for 60"
   })
 }
 
 test "a whole window wins a tie with an earlier, shorter run" {
   with_server(() => {
-    tess =
-      set_up_hourly(["2021-06-01T03,", "2021-06-01T04,40", "2021-06-01T05,", "2021-09-01T12,40"])
+    tess = set_up_showers([
+      "2021-06-01T03,", "2021-06-01T04,40", "2021-06-01T05,", "2021-09-01T12,40",
+    ]).technician
     expect runs(tess, 180)[0] == "40.0 from 2021-09-01T10 for 180"
   })
 }
 
 test "a run takes in the dry readings between its gaps" {
   with_server(() => {
-    tess = set_up_hourly(["2021-06-01T03,", "2021-06-01T05,25", "2021-06-01T08,"])
+    tess = set_up_showers(["2021-06-01T03,", "2021-06-01T05,25", "2021-06-01T08,"]).technician
     expect runs(tess, 360)[0] == "25.0 from 2021-06-01T04 for 240"
   })
 }
 
 test "short runs don't make a year count for a duration that it has no whole window of" {
   with_server(() => {
-    tess = set_up(2020, 2021, interval_minutes: 60)
-    gaps = dry_years(2020, 2021, 11 * 60).replace(",0", ",")
+    tess = set_up_gauge(60, dry_years(2020, 2021, 60))
+    gaps = dry_years(2020, 2021, 11 * 60).join("\n").replace(",0", ",")
     expect upload(tess, 1, gaps, replaces: true).status() == 200
     expect runs(tess, 600).size == 2 and runs(tess, 660) == []
     expect tess.get("/gauges/1/maxima?minutes=660").json_at("years_without_window") == "[2020,2021]"
@@ -273,7 +271,7 @@ fn refusal(tess: TestClient, minutes: Int, period: Int) -> Text {
 fn set_up_without_last_hours(years: [Str]) -> TestClient {
   lines =
     scene.six_years().filter(line => not (line.contains("T23") and years.has(line.first_bytes(4))))
-  scene.set_up_hourly(lines).technician
+  set_up_gauge(60, lines)
 }
 
 test "a refusal says so if no usable year has a whole window" {

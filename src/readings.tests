@@ -7,12 +7,8 @@ import ./scene { test_keys, upload, with_server }
 with scenarios
 with Keys, keys.KeyChecks = test_keys()
 
-// Adds gauge 1, which is read every six hours.
-fn set_up() -> TestClient {
-  tess = scene.add_account("tess", :technician)
-  expect scene.add_gauge(tess, "Mill Creek", 360).status() == 201
-  tess
-}
+// Gauge 1 is read every six hours, and has no readings yet.
+fn set_up() -> TestClient { scene.set_up_gauge(360) }
 
 fn depths(client: TestClient) -> Text {
   reply = client.get("/gauges/1/readings/2020-06-01")
@@ -122,8 +118,7 @@ test "a note can't swallow a reading, or take two lines" {
     file_with_notes("\"funnel{ending}blocked\"", "", ending),
   )
   with_server(() => {
-    tess = scene.add_account("tess", :technician)
-    expect scene.add_gauge(tess, "Mill Creek", 60).status() == 201
+    tess = scene.set_up_gauge(60)
     reply = tess.post("/gauges/1/readings", file, :text)
     expect reply.status() == 400 and reply.text_at("error").starts_with("Line 12421 ")
     expect tess.get("/gauges/1/years").body == `{"usable":[],"excluded":[]}`
@@ -134,12 +129,10 @@ test "a quoted note of one line loses no reading" {
   ending = each("\n", "\r\n")
   file = file_with_notes(`"8"" funnel, cleared"`, "", ending) + each("", ending)
   with_server(() => {
-    office = scene.add_staff()
+    office = scene.set_up_office(60)
     (tess, dana) = (office.technician, office.designer)
-    expect scene.add_gauge(tess, "Mill Creek", 60).status() == 201
     expect tess.post("/gauges/1/readings", file, :text).int_at("added") == 52_608
 
-    expect dana.post("/roads", `{"name":"Route 9"}`).status() == 201
     _ = scene.add_design(dana, "km 4", Design { ..scene.fifty_year_pipe, return_period_years: 4 })
     expect dana.get("/culverts/1/assessment").json_at("undersized.excess_m3s") == "0.125"
   })

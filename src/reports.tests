@@ -12,7 +12,7 @@ with Keys, keys.KeyChecks = test_keys()
 
 // Saves report 1, on road 1, whose one culvert is undersized.
 fn set_up() -> Office {
-  office = scene.set_up_office()
+  office = scene.set_up_two_roads()
   scene.add_culvert(office.designer, 1, "km 4", "0.5")
   expect office.designer.post("/reports", `{"road_id":1}`).text_at("status") == "pending"
   office
@@ -144,7 +144,7 @@ test "an older build's report is out of date just if it passed a culvert on too 
 
 test "a report keeps its known failure after a correction takes that away" {
   with_server(() => {
-    office = scene.set_up_hourly(scene.six_years())
+    office = scene.set_up_office(60, scene.six_years())
     dana = office.designer
     _ = scene.add_design(dana, "km 4", scene.fifty_year_pipe)
     demand = dana.get("/culverts/1/assessment").json_at("undersized")

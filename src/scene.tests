@@ -20,6 +20,8 @@ pub fn test_keys() -> FakeKeys {
 
 pub fn with_server(scene: fn()) { test_db.run(service.main, database.Migrations.steps, scene) }
 
+// ## Requests
+
 fn with_token(name: Str, token: Str) -> TestClient {
   as_user(name).with_header("authorization", "Bearer {token}")
 }
@@ -43,16 +45,88 @@ pub fn upload(client: TestClient, gauge_id: Int, lines: Str, replaces: Bool = fa
   client.post("/gauges/{gauge_id}/readings{query}", "starts_at,depth_mm\n{lines}", :text)
 }
 
+pub fn add_road(client: TestClient, name: Str) -> Reply {
+  client.post("/roads", json.object().put("name", name).finish())
+}
+
+// ## Readings
+
 // Returns a line with no rain for every interval of these years.
-pub fn dry_years(first: Year, last: Year, interval_minutes: Int) -> Text {
-  var lines = "", at = Date { year: first, month: 1, day: 1 }.start_of_day()
+pub fn dry_years(first: Year, last: Year, interval_minutes: Int) -> List<Text> {
+  var lines = List<Text>(), at = Date { year: first, month: 1, day: 1 }.start_of_day()
   while time.date(at).year <= last {
-    lines.add("{at},0\n")
+    lines.push("{at},0")
     at += 1m * interval_minutes
   }
 
   lines
 }
+
+// Returns the lines of a year for each depth, from `first` on. A year's only rain is in the reading
+// that covers noon on June 1.
+pub fn june_storms(first: Year, interval_minutes: Int, depths_mm: [Int]) -> List<Text> {
+  var lines = dry_years(first, first + depths_mm.size - 1, interval_minutes)
+  for at, depth_mm in depths_mm {
+    midnight = Date { year: first + at, month: 6, day: 1 }.start_of_day()
+    starts_at = midnight + 1m * (12 * 60 / interval_minutes * interval_minutes)
+    wet = lines.find("{starts_at},0") else panic("every interval has a line")
+    lines[wet] = "{starts_at},{depth_mm}"
+  }
+
+  lines
+}
+
+// Leaves out one line in every `gap_every`, beginning with the first.
+pub fn with_gaps(lines: [Text], gap_every: Int) -> List<Text> {
+  var kept = List<Text>()
+  for at, line in lines {
+    if at % gap_every != 0 { kept.push(line) }
+  }
+
+  kept
+}
+
+// Returns the hourly readings of 2015 to 2020. Their storms of 2 to 6 years have 35.0, 46.7, 52.5,
+// 56.0 and 58.4 mm.
+pub fn six_years() -> List<Text> { june_storms(2015, 60, [30, 60, 10, 50, 20, 40]) }
+
+// The same, but 2020 has no whole window of 11 hours.
+pub fn six_years_with_gaps() -> List<Text> {
+  june_storms(2015, 60, [30, 60, 10, 50, 20]) + with_gaps(june_storms(2020, 60, [40]), 11)
+}
+
+// ## Setting up
+
+// Adds gauge 1 with these readings, and returns its technician, who is account 2.
+pub fn set_up_gauge(interval_minutes: Int, lines: [Text] = []) -> TestClient {
+  technician = add_account("tess", :technician)
+  expect add_gauge(technician, "Mill Creek", interval_minutes).status() == 201
+  if not lines.is_empty() {
+    expect upload(technician, 1, lines.join("\n")).status() == 200
+  }
+
+  technician
+}
+
+pub data Office { technician: TestClient, designer: TestClient, reviewer: TestClient }
+
+// Sets up that gauge, a designer and a reviewer as accounts 3 and 4, and Route 9 as road 1.
+pub fn set_up_office(interval_minutes: Int, lines: [Text] = []) -> Office {
+  technician = set_up_gauge(interval_minutes, lines)
+  designer = add_account("dana", :designer)
+  reviewer = add_account("rex", :reviewer)
+  expect add_road(designer, "Route 9").body == `{"id":1,"name":"Route 9"}`
+  Office { technician, designer, reviewer }
+}
+
+// Sets up an office with Valley Road as road 2, and a daily gauge whose 2-year storm is 100 mm.
+pub fn set_up_two_roads() -> Office {
+  office = set_up_office(1440, june_storms(2020, 1440, [80, 120]))
+  expect add_road(office.designer, "Valley Road").status() == 201
+  office
+}
+
+// ## Culverts
 
 // A culvert on gauge 1, whose flow is 1 m³/s for each 100 mm in the 2-year storm of a whole day.
 pub fn culvert_json(road_id: Int, name: Str, capacity_m3s: Str) -> Text {
@@ -65,64 +139,6 @@ pub fn culvert_json(road_id: Int, name: Str, capacity_m3s: Str) -> Text {
 
 pub fn add_culvert(designer: TestClient, road_id: Int, name: Str, capacity_m3s: Str) {
   expect designer.post("/culverts", culvert_json(road_id, name, capacity_m3s)).status() == 201
-}
-
-pub data Office { technician: TestClient, designer: TestClient, reviewer: TestClient }
-
-// Adds accounts 2 to 4.
-pub fn add_staff() -> Office {
-  technician = add_account("tess", :technician)
-  designer = add_account("dana", :designer)
-  reviewer = add_account("rex", :reviewer)
-  Office { technician, designer, reviewer }
-}
-
-// Adds the staff, roads 1 and 2, and the daily gauge 1, whose 2-year storm is 100 mm.
-pub fn set_up_office() -> Office {
-  office = add_staff()
-  (technician, designer) = (office.technician, office.designer)
-
-  expect add_gauge(technician, "Mill Creek", 1440).status() == 201
-  expect upload(technician, 1, dry_years(2020, 2021, 1440)).status() == 200
-  storms = "2020-06-01T00:00:00Z,80\n2021-06-01T00:00:00Z,120"
-  expect upload(technician, 1, storms, replaces: true).status() == 200
-
-  expect designer.post("/roads", `{"name":"Route 9"}`).status() == 201
-  expect designer.post("/roads", `{"name":"Valley Road"}`).status() == 201
-  office
-}
-
-// ## A record that's shorter than its culverts' return periods
-
-// Returns the hourly readings of 2015 to 2020, which have one wet hour a year. Their storms of 2 to
-// 6 years have 35.0, 46.7, 52.5, 56.0 and 58.4 mm.
-pub fn six_years() -> List<Text> {
-  var lines = dry_years(2015, 2020, 60)
-  for at, depth_mm in [30, 60, 10, 50, 20, 40] {
-    noon = "{2015 + at}-06-01T12:00:00.000Z"
-    lines = lines.replace("{noon},0", "{noon},{depth_mm}")
-  }
-
-  lines.lines().map(line => "{line}")
-}
-
-// The same, without the first reading of 2020 or every eleventh after it.
-pub fn six_years_with_gaps() -> List<Text> {
-  var lines = six_years()
-  for at, line in lines.split_off(lines.size - 366 * 24) {
-    if at % 11 != 0 { lines.push(line) }
-  }
-
-  lines
-}
-
-// Adds the staff, road 1, and the hourly gauge 1 with these readings.
-pub fn set_up_hourly(lines: [Text]) -> Office {
-  office = add_staff()
-  expect add_gauge(office.technician, "Mill Creek", 60).status() == 201
-  expect upload(office.technician, 1, lines.join("\n")).status() == 200
-  expect office.designer.post("/roads", `{"name":"Route 9"}`).status() == 201
-  office
 }
 
 // It's exactly full at 50 mm an hour.
