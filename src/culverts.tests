@@ -1,6 +1,6 @@
 import keys
 import server/scenarios
-import ./scene { culvert_json, test_keys, with_server }
+import ./scene { culvert_json, daily_pipe, test_keys, with_server }
 
 with scenarios
 with Keys, keys.KeyChecks = test_keys()
@@ -8,7 +8,7 @@ with Keys, keys.KeyChecks = test_keys()
 test "a designer records, changes and removes a culvert" {
   with_server(() => {
     dana = scene.set_up_two_roads().designer
-    added = dana.post("/culverts", culvert_json(1, "km 4", "0.5"))
+    added = dana.post("/culverts", culvert_json(1, "km 4", daily_pipe(0.5)))
     expect added.status() == 201 and dana.get("/culverts/1").body == added.body
 
     changed = dana.patch("/culverts/1", `{"design":{"capacity_m3s":1.25}}`)
@@ -30,9 +30,10 @@ test "a road's name is unique, and so is a culvert's on its road" {
     expect scene.add_road(dana, "ROUTE 9").text_at("code") == "name_taken"
     expect dana.get("/roads").int_at("items.size") == 2
 
-    expect dana.post("/culverts", culvert_json(1, "km 4", "1")).status() == 201
-    expect dana.post("/culverts", culvert_json(2, "km 4", "1")).status() == 201
-    expect dana.post("/culverts", culvert_json(1, "KM 4", "1")).text_at("code") == "name_taken"
+    expect dana.post("/culverts", culvert_json(1, "km 4", daily_pipe(1))).status() == 201
+    expect dana.post("/culverts", culvert_json(2, "km 4", daily_pipe(1))).status() == 201
+    expect dana.post("/culverts", culvert_json(1, "KM 4", daily_pipe(1))).text_at("code")
+      == "name_taken"
     expect dana.patch("/culverts/2", `{"road_id":1}`).text_at("code") == "name_taken"
   })
 }
@@ -40,8 +41,9 @@ test "a road's name is unique, and so is a culvert's on its road" {
 test "a value that makes no sense is refused, and named" {
   with_server(() => {
     dana = scene.set_up_two_roads().designer
-    expect dana.post("/culverts", culvert_json(3, "km 4", "1")).text_at("field") == "road_id"
-    expect dana.post("/culverts", culvert_json(1, "km 4", "1")).status() == 201
+    expect dana.post("/culverts", culvert_json(3, "km 4", daily_pipe(1))).text_at("field")
+      == "road_id"
+    expect dana.post("/culverts", culvert_json(1, "km 4", daily_pipe(1))).status() == 201
     expect dana.patch("/culverts/1", `{"gauge_id":2}`).text_at("field") == "gauge_id"
 
     bad_values = [

@@ -2,7 +2,7 @@ import keys
 import server/scenarios { Reply, TestClient, anonymous }
 import ./flow { Demand, Design }
 import ./scene {
-  Office, add_culvert, fifty_year_pipe, quick_pipe, set_up_office, six_years, test_keys,
+  Office, add_culvert, daily_pipe, fifty_year_pipe, quick_pipe, set_up_office, six_years, test_keys,
   with_server,
 }
 
@@ -21,11 +21,11 @@ fn listed(reply: Reply) -> List<Text> {
 test "undersized culverts are listed by road, with the worst first" {
   with_server(() => {
     dana = scene.set_up_two_roads().designer
-    add_culvert(dana, 1, "slight", "0.999")
-    add_culvert(dana, 1, "full", "1")
-    add_culvert(dana, 1, "half", "0.5")
-    add_culvert(dana, 2, "tied", "0.5")
-    add_culvert(dana, 2, "worst", "0.1")
+    add_culvert(dana, 1, "slight", daily_pipe(0.999))
+    add_culvert(dana, 1, "full", daily_pipe(1))
+    add_culvert(dana, 1, "half", daily_pipe(0.5))
+    add_culvert(dana, 2, "tied", daily_pipe(0.5))
+    add_culvert(dana, 2, "worst", daily_pipe(0.1))
     _ = scene.add_road(dana, "Airport Road")
 
     all = dana.get("/undersized")
@@ -51,7 +51,10 @@ test "each culvert is assessed by its own gauge, or listed with the reason that 
     office = scene.set_up_two_roads()
     dana = office.designer
     _ = scene.add_gauge(office.technician, "Unread", 60)
-    for name in ["known", "quick", "rare", "elsewhere"] { add_culvert(dana, 1, name, "0.5") }
+    for name in ["known", "quick", "rare", "elsewhere"] {
+      add_culvert(dana, 1, name, daily_pipe(0.5))
+    }
+
     _ = dana.patch("/culverts/2", `{"design":{"concentration_minutes":30,"capacity_m3s":1}}`)
     _ = dana.patch("/culverts/3", `{"design":{"return_period_years":50,"capacity_m3s":1}}`)
     _ = dana.patch("/culverts/4", `{"gauge_id":2}`)
@@ -68,7 +71,7 @@ test "each culvert is assessed by its own gauge, or listed with the reason that 
 test "the list follows a corrected reading" {
   with_server(() => {
     office = scene.set_up_two_roads()
-    add_culvert(office.designer, 1, "km 4", "1")
+    add_culvert(office.designer, 1, "km 4", daily_pipe(1))
     expect listed(office.designer.get("/undersized")) == []
     _ = scene.upload(office.technician, 1, "2021-06-01T00:00:00Z,140", replaces: true)
     expect listed(office.designer.get("/undersized")) == ["Route 9: #1 km 4 0.100"]
@@ -86,10 +89,10 @@ test "ranks run across gauges, and roads that tie are in the order of their name
     expect scene.upload(tess, 2, lines).int_at("added") == 731
 
     expect scene.add_road(dana, "Airport Road").status() == 201
-    add_culvert(dana, 1, "moor", "1.5")
-    add_culvert(dana, 1, "creek", "0.6")
-    add_culvert(dana, 2, "moor", "1.6")
-    add_culvert(dana, 3, "creek", "0.5")
+    add_culvert(dana, 1, "moor", daily_pipe(1.5))
+    add_culvert(dana, 1, "creek", daily_pipe(0.6))
+    add_culvert(dana, 2, "moor", daily_pipe(1.6))
+    add_culvert(dana, 3, "creek", daily_pipe(0.5))
     for id in [1, 3] {
       expect dana.patch("/culverts/{id}", `{"gauge_id":2}`).status() == 200
     }
@@ -127,7 +130,8 @@ const too_many_gaps: Str = `{"unassessed":"gaps_too_frequent"}`
 
 // Adds a culvert on road 1 and gauge 1, and returns its assessment.
 fn assess_new(dana: TestClient, name: Str, design: Design) -> Reply {
-  dana.get("/culverts/{scene.add_design(dana, name, design)}/assessment")
+  id = dana.post("/culverts", scene.culvert_json(1, name, design)).int_at("id")
+  dana.get("/culverts/{id}/assessment")
 }
 
 test "a culvert doesn't pass on a storm that leaves out its gauge's wet years" {
@@ -251,8 +255,8 @@ test "a culvert that the record's rarest storm overflows is ranked by that exces
 test "a known failure counts toward its road's place" {
   with_server(() => {
     dana = scene.set_up_two_roads().designer
-    add_culvert(dana, 1, "common", "0.6")
-    add_culvert(dana, 2, "rare", "0.5")
+    add_culvert(dana, 1, "common", daily_pipe(0.6))
+    add_culvert(dana, 2, "rare", daily_pipe(0.5))
     expect dana.patch("/culverts/2", `{"design":{"return_period_years":50}}`).status() == 200
     expect listed(dana.get("/undersized"))
       == ["Valley Road: #1 rare 0.500", "Route 9: #2 common 0.400"]
@@ -351,11 +355,11 @@ test "at a daily gauge, a quick culvert is tried against a whole day's storm" {
 test "quick culverts are ranked among the others, in the list and in a new report" {
   with_server(() => {
     dana = set_up_office(60, six_years()).designer
-    _ = scene.add_design(dana, "quick", quick_pipe)
-    _ = scene.add_design(dana, "60 minutes", Design { ..quick_pipe, concentration_minutes: 60 })
-    _ = scene.add_design(dana, "50-year", Design { ..quick_pipe, return_period_years: 50 })
-    _ = scene.add_design(dana, "2.624", Design { ..quick_pipe, capacity_m3s: 2.624 })
-    _ = scene.add_design(dana, "2.625", Design { ..quick_pipe, capacity_m3s: 2.625 })
+    add_culvert(dana, 1, "quick", quick_pipe)
+    add_culvert(dana, 1, "60 minutes", Design { ..quick_pipe, concentration_minutes: 60 })
+    add_culvert(dana, 1, "50-year", Design { ..quick_pipe, return_period_years: 50 })
+    add_culvert(dana, 1, "2.624", Design { ..quick_pipe, capacity_m3s: 2.624 })
+    add_culvert(dana, 1, "2.625", Design { ..quick_pipe, capacity_m3s: 2.625 })
 
     reply = dana.get("/undersized?road_id=1")
     expect listed(reply) == [
@@ -378,8 +382,8 @@ test "quick culverts are ranked among the others, in the list and in a new repor
 test "a quick culvert counts toward its road's place" {
   with_server(() => {
     dana = scene.set_up_two_roads().designer
-    add_culvert(dana, 1, "slow", "0.6")
-    add_culvert(dana, 2, "quick", "0.5")
+    add_culvert(dana, 1, "slow", daily_pipe(0.6))
+    add_culvert(dana, 2, "quick", daily_pipe(0.5))
     expect dana.patch("/culverts/2", `{"design":{"concentration_minutes":1439}}`).status() == 200
     expect listed(dana.get("/undersized"))
       == ["Valley Road: #1 quick 0.500", "Route 9: #2 slow 0.400"]
@@ -436,10 +440,10 @@ test "a rating has the rarest storm that's carried and the commonest that isn't"
 test "a culvert carries nothing on a part of the record, but can fail on it" {
   with_server(() => {
     dana = set_up_office(60, scene.six_years_with_gaps()).designer
-    _ = scene.add_design(dana, "small", slow_pipe)
+    add_culvert(dana, 1, "small", slow_pipe)
     expect rating_of(dana, 1) == "carries none, fails at 4 (55.0 mm, 2.750), [2016]"
 
-    _ = scene.add_design(dana, "large", Design { ..slow_pipe, capacity_m3s: 3 })
+    add_culvert(dana, 1, "large", Design { ..slow_pipe, capacity_m3s: 3 })
     expect dana.get("/culverts/2/rating").body
       == `{"rated":{"minutes":660,"years_of_record":5,"carries":null,"fails_at":null,`
         + `"overflow_years":[],"excluded_years":[],"years_without_window":[2020]}}`
@@ -479,13 +483,9 @@ test "a quick culvert's rating says where it's known to fail, and never what it 
     dana = set_up_office(60, six_years()).designer
 
     // The 3-year culvert is unassessed, and the others are undersized.
-    for years in [3, 4, 50] {
-      id = scene.add_design(dana, "{years}-year", Design {
-        ..quick_pipe,
-        return_period_years: years,
-      })
-
-      expect dana.get("/culverts/{id}/rating").body
+    for at, years in [3, 4, 50] {
+      add_culvert(dana, 1, "{years}-year", Design { ..quick_pipe, return_period_years: years })
+      expect dana.get("/culverts/{at + 1}/rating").body
         == `{"rated":{"minutes":60,"years_of_record":6,"carries":null,`
           + `"fails_at":{"storm":{"minutes":60,"return_period_years":4,"depth_mm":52.5,`
           + `"intensity_mm_per_hour":52.5},`
@@ -501,7 +501,7 @@ test "a rating follows a corrected reading" {
   with_server(() => {
     office = set_up_office(60, six_years())
     (tess, dana) = (office.technician, office.designer)
-    _ = scene.add_design(dana, "km 4", fifty_year_pipe)
+    add_culvert(dana, 1, "km 4", fifty_year_pipe)
     expect rating_of(tess, 1) == "carries 3 (46.7 mm, 2.335), fails at 4 (52.5 mm, 2.625), [2016]"
     expect scene.upload(tess, 1, "2016-06-01T12:00:00Z,6.0", replaces: true).status() == 200
     expect rating_of(tess, 1) == "carries 6 (48.4 mm, 2.420), fails at none, []"
@@ -525,12 +525,12 @@ test "ratings are listed by road, a page at a time" {
     dana = set_up_office(60, six_years()).designer
     scene.add_seven_pipes(dana)
     expect scene.add_road(dana, "Valley Road").status() == 201
-    add_culvert(dana, 2, "elsewhere", "1")
+    add_culvert(dana, 2, "elsewhere", daily_pipe(1))
     expect checked_ratings(dana, "?road_id=1").items.size == 7
     expect checked_ratings(dana, "").items.size == 8
     expect checked_ratings(dana, "?road_id=9").items.size == 0
 
-    for number in 0..94 { add_culvert(dana, 1, "km {number}", "1") }
+    for number in 0..94 { add_culvert(dana, 1, "km {number}", daily_pipe(1)) }
     first = checked_ratings(dana, "?road_id=1")
     expect first.items.size == 100
     next = first.next else panic("there's one more")
@@ -546,7 +546,7 @@ test "ratings keep their culverts' order when their gauges alternate" {
     office = scene.set_up_two_roads()
     dana = office.designer
     expect scene.add_gauge(office.technician, "Unread", 60).status() == 201
-    for name in ["c", "b", "a"] { add_culvert(dana, 1, name, "1") }
+    for name in ["c", "b", "a"] { add_culvert(dana, 1, name, daily_pipe(1)) }
     expect dana.patch("/culverts/2", `{"gauge_id":2}`).status() == 200
 
     page = checked_ratings(office.reviewer, "")

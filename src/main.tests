@@ -2,7 +2,7 @@
 import keys
 import server/access_test { Customer }
 import server/scenarios
-import ./scene { test_keys, with_server }
+import ./scene { daily_pipe, test_keys, with_server }
 
 with scenarios
 with Keys, keys.KeyChecks = test_keys()
@@ -23,7 +23,7 @@ fn set_up_team(name: Str) -> Customer {
   }
 
   road = scene.add_road(designer, "{name} road").int_at("id")
-  scene.add_culvert(designer, road, "{name} culvert", "1")
+  scene.add_culvert(designer, road, "{name} culvert", daily_pipe(1))
   report = designer.post("/reports", `{}`).int_at("id")
   expect reviewer.post("/reports/{report}/review", `{"decision":"approve"}`).status() == 200
 

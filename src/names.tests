@@ -4,7 +4,7 @@ import tasks
 import server/db
 import server/scenarios
 import server/test_db
-import ./scene { culvert_json, test_keys, with_server }
+import ./scene { culvert_json, daily_pipe, test_keys, with_server }
 
 with scenarios
 with Keys, keys.KeyChecks = test_keys()
@@ -29,8 +29,9 @@ test "a name is taken in any case, with any spaces, and however its accents are 
     expect scene.add_road(dana, first).status() == 201
     expect scene.add_road(dana, second).text_at("code") == "name_taken"
 
-    for name in [first, "km 4"] { scene.add_culvert(dana, 1, name, "1") }
-    expect dana.post("/culverts", culvert_json(1, second, "1")).text_at("code") == "name_taken"
+    for name in [first, "km 4"] { scene.add_culvert(dana, 1, name, daily_pipe(1)) }
+    expect dana.post("/culverts", culvert_json(1, second, daily_pipe(1))).text_at("code")
+      == "name_taken"
     expect dana.patch("/culverts/2", named(second)).text_at("code") == "name_taken"
     expect dana.patch("/culverts/1", named(second)).text_at("name") == second
   })
@@ -53,7 +54,7 @@ test "of those who add a name at the same time, one gets it" {
       match i / 3 {
         0 => scene.add_gauge(office.technician, name, 5).status()
         1 => scene.add_road(office.designer, name).status()
-        else => office.designer.post("/culverts", culvert_json(1, name, "1")).status()
+        else => office.designer.post("/culverts", culvert_json(1, name, daily_pipe(1))).status()
       }
     })
 
@@ -64,7 +65,7 @@ test "of those who add a name at the same time, one gets it" {
 test "a culvert that already shares its name can still be changed" {
   with_server(() => {
     dana = scene.set_up_two_roads().designer
-    for name in ["Straße", "km 4"] { scene.add_culvert(dana, 1, name, "1") }
+    for name in ["Straße", "km 4"] { scene.add_culvert(dana, 1, name, daily_pipe(1)) }
     with db.Pool = db.new_pool(), db.Db = test_db.of_scene() {
       expect db.execute(db.unchecked("update culvert set name = 'STRASSE' where id = 2")) == 1
     }
@@ -77,7 +78,7 @@ test "namesakes that an older build stored stay, and so does their report" {
   with_server(() => {
     office = scene.set_up_two_roads()
     dana = office.designer
-    for name in ["km 4", "km 5"] { scene.add_culvert(dana, 1, name, "0.5") }
+    for name in ["km 4", "km 5"] { scene.add_culvert(dana, 1, name, daily_pipe(0.5)) }
     with db.Pool = db.new_pool(), db.Db = test_db.of_scene() {
       _ = db.execute(db.unchecked("update road set name = (array['Kırıkkale', 'KIRIKKALE'])[id]"))
       _ = db.execute(db.unchecked("update culvert set name = 'km  4' where id = 2"))

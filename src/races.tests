@@ -7,7 +7,7 @@ import tasks
 import server/db
 import server/scenarios { Reply, TestClient, set_peer, wait }
 import server/test_db
-import ./scene { Office, test_keys, upload, with_server }
+import ./scene { Office, daily_pipe, test_keys, upload, with_server }
 
 with scenarios
 with Keys, keys.KeyChecks = test_keys()
@@ -19,7 +19,7 @@ const trip = 10ms
 // all roads, so its findings take about 60 trips.
 fn set_up() -> Office {
   office = scene.set_up_two_roads()
-  for name in ["km 4", "km 5"] { scene.add_culvert(office.designer, 1, name, "0.5") }
+  for name in ["km 4", "km 5"] { scene.add_culvert(office.designer, 1, name, daily_pipe(0.5)) }
   statements: List<Sql> = [
     "insert into gauge (name, interval_minutes) select n, 1440 from generate_series(2, 31) n",
     "insert into gauge_day select 30, day, tenths from gauge_day",
@@ -95,7 +95,7 @@ fn Edit.make(self, office: Office, turn: Int = 0) {
     :last_reading => correct(office, 30, 150 + turn)
     :new_year => upload(tess, 1, "{2019 - turn}-07-01T00:00:00Z,0")
     :capacity => dana.patch("/culverts/1", "\{\"design\":\{\"capacity_m3s\":0.{499 - turn}}}")
-    :new_culvert => dana.post("/culverts", scene.culvert_json(1, "km {6 + turn}", "0.5"))
+    :new_culvert => dana.post("/culverts", scene.culvert_json(1, "km {6 + turn}", daily_pipe(0.5)))
     :removed_culvert => dana.delete("/culverts/{4 + turn}")
     :new_road => scene.add_road(dana, "Lane {turn}")
     :drizzle => upload(tess, 1, "2020-07-01T00:00:00Z,1", replaces: true)
@@ -376,7 +376,7 @@ test "of namesakes that are added, renamed and moved onto one road, one gets in"
   with_server(() => {
     dana = set_up().designer
     replies = at_once([
-      dana.new_request("POST", "/culverts", scene.culvert_json(1, "km 9", "1")),
+      dana.new_request("POST", "/culverts", scene.culvert_json(1, "km 9", daily_pipe(1))),
       dana.new_request("PATCH", "/culverts/1", `{"name":"km  9"}`),
       dana.new_request("PATCH", "/culverts/3", `{"name":"km\t9","road_id":1}`),
     ])

@@ -1,6 +1,7 @@
 import keys
 import tasks
 import server/scenarios { TestClient, wait }
+import ./flow { Design }
 import ./scene { Office, dry_years, set_up_gauge, set_up_office, test_keys, upload, with_server }
 
 with scenarios
@@ -199,12 +200,13 @@ test "a storm between two gaps counts for the longer durations too" {
 test "a culvert that a storm between two gaps overflows is undersized" {
   with_server(() => {
     dana = set_up_showers(storms_between_gaps).designer
-    culvert = """
-      \{"road_id": 1, "gauge_id": 1, "name": "km 4", "design": \{
-        "capacity_m3s": 1, "drainage_area_ha": 100, "runoff_fraction": 0.5,
-        "concentration_minutes": 180, "return_period_years": 2}}
-      """
-    expect dana.post("/culverts", culvert).status() == 201
+    scene.add_culvert(dana, 1, "km 4", Design {
+      capacity_m3s: 1,
+      drainage_area_ha: 100,
+      runoff_fraction: 0.5,
+      concentration_minutes: 180,
+      return_period_years: 2,
+    })
 
     assessment = dana.get("/culverts/1/assessment")
     expect assessment.json_at("undersized.flow_m3s") == "3.704"

@@ -1,7 +1,6 @@
 import keys
 import tasks
 import server/scenarios { TestClient }
-import ./flow { Design }
 import ./scene { test_keys, upload, with_server }
 
 with scenarios
@@ -133,7 +132,7 @@ test "a quoted note of one line loses no reading" {
     (tess, dana) = (office.technician, office.designer)
     expect tess.post("/gauges/1/readings", file, :text).int_at("added") == 52_608
 
-    _ = scene.add_design(dana, "km 4", Design { ..scene.fifty_year_pipe, return_period_years: 4 })
+    scene.add_culvert(dana, 1, "km 4", scene.four_year_pipe)
     expect dana.get("/culverts/1/assessment").json_at("undersized.excess_m3s") == "0.125"
   })
 }

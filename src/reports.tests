@@ -5,7 +5,7 @@ import server/scenarios { Reply, TestClient, kill, start }
 import server/test_db
 import ./database
 import ./main as service
-import ./scene { Office, test_keys, upload, with_server }
+import ./scene { Office, daily_pipe, test_keys, upload, with_server }
 
 with scenarios
 with Keys, keys.KeyChecks = test_keys()
@@ -13,7 +13,7 @@ with Keys, keys.KeyChecks = test_keys()
 // Saves report 1, on road 1, whose one culvert is undersized.
 fn set_up() -> Office {
   office = scene.set_up_two_roads()
-  scene.add_culvert(office.designer, 1, "km 4", "0.5")
+  scene.add_culvert(office.designer, 1, "km 4", daily_pipe(0.5))
   expect office.designer.post("/reports", `{"road_id":1}`).text_at("status") == "pending"
   office
 }
@@ -57,7 +57,7 @@ test "a report that's out of date can be rejected, but not approved" {
     match change {
       :reading => _ = upload(office.technician, 1, "2021-07-01T00:00:00Z,150", replaces: true)
       :capacity => _ = office.designer.patch("/culverts/1", `{"design":{"capacity_m3s":0.6}}`)
-      :new_culvert => scene.add_culvert(office.designer, 1, "km 5", "0.2")
+      :new_culvert => scene.add_culvert(office.designer, 1, "km 5", daily_pipe(0.2))
     }
 
     expect decide(office.reviewer, :approve).text_at("code") == "out_of_date"
@@ -69,7 +69,7 @@ test "drizzle, or work on another road, doesn't hold up an approval" {
   with_server(() => {
     office = set_up()
     expect upload(office.technician, 1, "2021-07-01T00:00:00Z,1", replaces: true).status() == 200
-    scene.add_culvert(office.designer, 2, "km 1", "0.1")
+    scene.add_culvert(office.designer, 2, "km 1", daily_pipe(0.1))
     expect decide(office.reviewer, :approve).status() == 200
   })
 }
@@ -146,7 +146,7 @@ test "a report keeps its known failure after a correction takes that away" {
   with_server(() => {
     office = scene.set_up_office(60, scene.six_years())
     dana = office.designer
-    _ = scene.add_design(dana, "km 4", scene.fifty_year_pipe)
+    scene.add_culvert(dana, 1, "km 4", scene.fifty_year_pipe)
     demand = dana.get("/culverts/1/assessment").json_at("undersized")
     expect dana.post("/reports", `{"road_id":1}`).status() == 201
 

@@ -8,7 +8,7 @@ import server/scenarios { Reply, TestClient, as_user }
 import server/test_db
 import ./access { Role }
 import ./database
-import ./flow { Design }
+import ./flow { Capacity, Design }
 import ./main as service
 
 const admin_token: Str = "the admin's token for tests"
@@ -128,17 +128,15 @@ pub fn set_up_two_roads() -> Office {
 
 // ## Culverts
 
-// A culvert on gauge 1, whose flow is 1 m³/s for each 100 mm in the 2-year storm of a whole day.
-pub fn culvert_json(road_id: Int, name: Str, capacity_m3s: Str) -> Text {
-  """
-    \{"road_id": {road_id}, "gauge_id": 1, "name": {json.quote(name)}, "design": \{
-      "capacity_m3s": {capacity_m3s}, "drainage_area_ha": 216, "runoff_fraction": 0.4,
-      "concentration_minutes": 1440, "return_period_years": 2}}
-    """
-}
-
-pub fn add_culvert(designer: TestClient, road_id: Int, name: Str, capacity_m3s: Str) {
-  expect designer.post("/culverts", culvert_json(road_id, name, capacity_m3s)).status() == 201
+// It's designed for the 2-year storm of a whole day, and its flow is 1 m³/s for each 100 mm.
+pub fn daily_pipe(capacity_m3s: Capacity) -> Design {
+  Design {
+    capacity_m3s,
+    drainage_area_ha: 216,
+    runoff_fraction: 0.4,
+    concentration_minutes: 1440,
+    return_period_years: 2,
+  }
 }
 
 // It's exactly full at 50 mm an hour.
@@ -150,28 +148,31 @@ pub const fifty_year_pipe = Design {
   return_period_years: 50,
 }
 
+// On `six_years`, it's undersized by 0.125 m³/s.
+pub const four_year_pipe = Design { ..fifty_year_pipe, return_period_years: 4 }
+
 // It drains in a third of an hourly reading.
-pub const quick_pipe = Design {
-  ..fifty_year_pipe,
-  concentration_minutes: 20,
-  return_period_years: 4,
+pub const quick_pipe = Design { ..four_year_pipe, concentration_minutes: 20 }
+
+// The body that adds a culvert on gauge 1.
+pub fn culvert_json(road_id: Int, name: Str, design: Design) -> Text {
+  place = json.object().put("road_id", road_id).put("gauge_id", 1)
+  place.put("name", name).put("design", design).finish()
 }
 
-// Adds a culvert on road 1 and gauge 1, and returns its id.
-pub fn add_design(designer: TestClient, name: Str, design: Design) -> Int {
-  body = json.object().put("road_id", 1).put("gauge_id", 1).put("name", name).put("design", design)
-  designer.post("/culverts", body.finish()).int_at("id")
+pub fn add_culvert(designer: TestClient, road_id: Int, name: Str, design: Design) {
+  expect designer.post("/culverts", culvert_json(road_id, name, design)).status() == 201
 }
 
 // Adds culverts 1 to 7. Each is named for the way that it differs from `fifty_year_pipe`.
 pub fn add_seven_pipes(designer: TestClient) {
-  capacities: List<flow.Capacity> = [2.5, 2.92, 2.919, 1]
+  capacities: List<Capacity> = [2.5, 2.92, 2.919, 1]
   for capacity_m3s in capacities {
-    _ = add_design(designer, "{capacity_m3s}", Design { ..fifty_year_pipe, capacity_m3s })
+    add_culvert(designer, 1, "{capacity_m3s}", Design { ..fifty_year_pipe, capacity_m3s })
   }
 
   for years in [3, 4, 6] {
     design = Design { ..fifty_year_pipe, return_period_years: years }
-    _ = add_design(designer, "{years}-year", design)
+    add_culvert(designer, 1, "{years}-year", design)
   }
 }
