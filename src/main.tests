@@ -25,7 +25,7 @@ fn set_up_team(name: Str) -> Customer {
   road = scene.add_road(designer, "{name} road").int_at("id")
   scene.add_culvert(designer, road, "{name} culvert", daily_pipe(1))
   report = designer.post("/reports", `{}`).int_at("id")
-  expect reviewer.post("/reports/{report}/review", `{"decision":"approve"}`).status() == 200
+  expect scene.approve(reviewer, report).status() == 200
 
   Customer {
     people: [reviewer, designer, technician],

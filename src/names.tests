@@ -1,9 +1,7 @@
 import json
 import keys
 import tasks
-import server/db
 import server/scenarios
-import server/test_db
 import ./scene { culvert_json, daily_pipe, test_keys, with_server }
 
 with scenarios
@@ -66,10 +64,7 @@ test "a culvert that already shares its name can still be changed" {
   with_server(() => {
     dana = scene.set_up_two_roads().designer
     for name in ["Straße", "km 4"] { scene.add_culvert(dana, 1, name, daily_pipe(1)) }
-    with db.Pool = db.new_pool(), db.Db = test_db.of_scene() {
-      expect db.execute(db.unchecked("update culvert set name = 'STRASSE' where id = 2")) == 1
-    }
-
+    expect scene.run_sql("update culvert set name = 'STRASSE' where id = 2") == 1
     expect dana.patch("/culverts/2", `{"design":{"capacity_m3s":2}}`).status() == 200
   })
 }
@@ -79,10 +74,8 @@ test "namesakes that an older build stored stay, and so does their report" {
     office = scene.set_up_two_roads()
     dana = office.designer
     for name in ["km 4", "km 5"] { scene.add_culvert(dana, 1, name, daily_pipe(0.5)) }
-    with db.Pool = db.new_pool(), db.Db = test_db.of_scene() {
-      _ = db.execute(db.unchecked("update road set name = (array['Kırıkkale', 'KIRIKKALE'])[id]"))
-      _ = db.execute(db.unchecked("update culvert set name = 'km  4' where id = 2"))
-    }
+    _ = scene.run_sql("update road set name = (array['Kırıkkale', 'KIRIKKALE'])[id]")
+    _ = scene.run_sql("update culvert set name = 'km  4' where id = 2")
 
     expect dana.post("/reports", `{"road_id":1}`).status() == 201
     scenarios.kill()
@@ -92,7 +85,7 @@ test "namesakes that an older build stored stay, and so does their report" {
       == `[{"id":1,"name":"Kırıkkale"},{"id":2,"name":"KIRIKKALE"}]`
     expect dana.get("/culverts").int_at("items.size") == 2
     expect dana.get("/reports/1").json_at("is_current") == "true"
-    expect office.reviewer.post("/reports/1/review", `{"decision":"approve"}`).status() == 200
+    expect scene.approve(office.reviewer, 1).status() == 200
     for at, name in ["km 4", "km  4"] {
       expect dana.patch("/culverts/{at + 1}", `{"design":{"capacity_m3s":2}}`).text_at("name")
         == name

@@ -4,10 +4,8 @@ import json
 import keys
 import sql
 import tasks
-import server/db
 import server/scenarios { Reply, TestClient, set_peer, wait }
-import server/test_db
-import ./scene { Office, daily_pipe, test_keys, upload, with_server }
+import ./scene { Office, approve, daily_pipe, test_keys, upload, with_server }
 
 with scenarios
 with Keys, keys.KeyChecks = test_keys()
@@ -34,17 +32,11 @@ fn set_up() -> Office {
       select 2, n, n, 1, 1, 1, 1440, 2 from generate_series(2, 29) n
       """,
   ]
-  with db.Pool = db.new_pool(), db.Db = test_db.of_scene() {
-    for statement in statements { _ = db.execute(db.unchecked(statement)) }
-  }
+  for statement in statements { _ = scene.run_sql(statement) }
 
   expect office.designer.post("/reports", `{}`).status() == 201
   set_peer("sql", :slow(trip), optional: true)
   office
-}
-
-fn approve(reviewer: TestClient, report_id: Int) -> Reply {
-  reviewer.post("/reports/{report_id}/review", `{"decision":"approve"}`)
 }
 
 fn correct(office: Office, gauge_id: Int, depth_mm: Int) -> Reply {

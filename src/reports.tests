@@ -5,7 +5,7 @@ import server/scenarios { Reply, TestClient, kill, start }
 import server/test_db
 import ./database
 import ./main as service
-import ./scene { Office, daily_pipe, test_keys, upload, with_server }
+import ./scene { Office, approve, daily_pipe, test_keys, upload, with_server }
 
 with scenarios
 with Keys, keys.KeyChecks = test_keys()
@@ -18,8 +18,9 @@ fn set_up() -> Office {
   office
 }
 
-fn decide(client: TestClient, decision: Decision) -> Reply {
-  body = json.object().put("decision", decision.name).put("comment", "Checked on site.").finish()
+// Reviews report 1 with a comment.
+fn decide(client: TestClient, decision: Decision, comment: Str = "Checked on site.") -> Reply {
+  body = json.object().put("decision", decision.name).put("comment", comment).finish()
   client.post("/reports/1/review", body)
 }
 
@@ -28,7 +29,7 @@ test "an approved report stays as it was, and says when the data has moved on" {
     office = set_up()
     rex = office.reviewer
     shown = rex.get("/undersized?road_id=1").body
-    expect decide(office.designer, :approve).status() == 403
+    expect approve(office.designer, 1).status() == 403
 
     approved = decide(rex, :approve)
     expect approved.text_at("status") == "approved"
@@ -60,7 +61,7 @@ test "a report that's out of date can be rejected, but not approved" {
       :new_culvert => scene.add_culvert(office.designer, 1, "km 5", daily_pipe(0.2))
     }
 
-    expect decide(office.reviewer, :approve).text_at("code") == "out_of_date"
+    expect approve(office.reviewer, 1).text_at("code") == "out_of_date"
     expect decide(office.reviewer, :reject).text_at("status") == "rejected"
   })
 }
@@ -70,7 +71,7 @@ test "drizzle, or work on another road, doesn't hold up an approval" {
     office = set_up()
     expect upload(office.technician, 1, "2021-07-01T00:00:00Z,1", replaces: true).status() == 200
     scene.add_culvert(office.designer, 2, "km 1", daily_pipe(0.1))
-    expect decide(office.reviewer, :approve).status() == 200
+    expect approve(office.reviewer, 1).status() == 200
   })
 }
 
@@ -95,10 +96,8 @@ test "a retry doesn't save a report twice, even if a reply is lost" {
 }
 
 fn is_accepted(statement: Sql) -> Bool {
-  with db.Pool = db.new_pool(), db.Db = test_db.of_scene() {
-    changed = db.execute(db.unchecked(statement)) catch _ { return false }
-    changed == 1
-  }
+  changed = scene.run_sql(statement) catch _ { return false }
+  changed == 1
 }
 
 fn approval_by(account: Int) -> Sql {
@@ -135,10 +134,10 @@ test "an older build's report is out of date just if it passed a culvert on too 
     expect passed.int_at("findings.roads.0.adequate_count") == 1
     expect passed.json_at("findings.gauges") == list.json_at("gauges")
     expect passed.json_at("is_current") == "false"
-    expect decide(rex, :approve).text_at("code") == "out_of_date"
+    expect approve(rex, 1).text_at("code") == "out_of_date"
 
     expect rex.get("/reports/2").json_at("is_current") == "true"
-    expect rex.post("/reports/2/review", `{"decision":"approve"}`).text_at("status") == "approved"
+    expect approve(rex, 2).text_at("status") == "approved"
   })
 }
 
@@ -155,7 +154,7 @@ test "a report keeps its known failure after a correction takes that away" {
 
     saved = dana.get("/reports/1").json_at("findings.roads.0.undersized.0.demand")
     expect saved == demand and saved.contains(`"at_least":true`)
-    expect decide(office.reviewer, :approve).text_at("code") == "out_of_date"
+    expect approve(office.reviewer, 1).text_at("code") == "out_of_date"
   })
 }
 
@@ -174,10 +173,10 @@ test "an older build's report is out of date if it has a known failure, and othe
     outdated = rex.get("/reports/1")
     expect outdated.text_at("findings.roads.0.unassessed.0.reason") == "record_too_short"
     expect outdated.json_at("is_current") == "false"
-    expect decide(rex, :approve).text_at("code") == "out_of_date"
+    expect approve(rex, 1).text_at("code") == "out_of_date"
 
     expect rex.get("/reports/2").json_at("is_current") == "true"
-    expect rex.post("/reports/2/review", `{"decision":"approve"}`).text_at("status") == "approved"
+    expect approve(rex, 2).text_at("status") == "approved"
   })
 }
 
@@ -194,9 +193,9 @@ test "an older build's report is out of date just if one of its quick culverts i
     outdated = rex.get("/reports/1")
     expect outdated.text_at("findings.roads.0.unassessed.0.reason") == "gauge_too_coarse"
     expect outdated.json_at("is_current") == "false"
-    expect decide(rex, :approve).text_at("code") == "out_of_date"
+    expect approve(rex, 1).text_at("code") == "out_of_date"
 
     expect rex.get("/reports/2").json_at("is_current") == "true"
-    expect rex.post("/reports/2/review", `{"decision":"approve"}`).text_at("status") == "approved"
+    expect approve(rex, 2).text_at("status") == "approved"
   })
 }

@@ -2,6 +2,7 @@
 // clock. The clock starts on 2027-03-01, just after 09:00 UTC.
 import json
 import keys { FakeKeys }
+import sql
 import time { Date, Year }
 import server/db { Schema }
 import server/scenarios { Reply, TestClient, as_user }
@@ -19,6 +20,11 @@ pub fn test_keys() -> FakeKeys {
 }
 
 pub fn with_server(scene: fn()) { test_db.run(service.main, database.Migrations.steps, scene) }
+
+// Goes straight to the server's database, and returns the number of rows that changed.
+pub fn run_sql(statement: Sql) -> Int {
+  with db.Pool = db.new_pool(), db.Db = test_db.of_scene() { db.execute(db.unchecked(statement)) }
+}
 
 // ## Requests
 
@@ -47,6 +53,10 @@ pub fn upload(client: TestClient, gauge_id: Int, lines: Str, replaces: Bool = fa
 
 pub fn add_road(client: TestClient, name: Str) -> Reply {
   client.post("/roads", json.object().put("name", name).finish())
+}
+
+pub fn approve(client: TestClient, report_id: Int) -> Reply {
+  client.post("/reports/{report_id}/review", `{"decision":"approve"}`)
 }
 
 // ## Readings

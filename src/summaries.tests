@@ -67,11 +67,10 @@ test "reports keep their findings, and stay current only if the new summaries ag
       expect saved[id - 1][0] == rex.get("/reports/{id}").json_at("findings")
     }
 
-    approval = `{"decision":"approve"}`
     expect rex.get("/reports/1").json_at("is_current") == "false"
-    expect rex.post("/reports/1/review", approval).text_at("code") == "out_of_date"
+    expect scene.approve(rex, 1).text_at("code") == "out_of_date"
     expect rex.get("/reports/2").json_at("is_current") == "true"
-    expect rex.post("/reports/2/review", approval).text_at("status") == "approved"
+    expect scene.approve(rex, 2).text_at("status") == "approved"
 
     expect scene.add_account("dan", :designer).post("/reports", `{"road_id":1}`).status() == 201
     expect rex.get("/reports/3").json_at("findings.roads.0.undersized.0.demand.flow_m3s") == "3.704"
@@ -118,8 +117,6 @@ test "an older build that's still serving can't save an outdated summary" {
       insert into gauge_year (gauge_id, year, readings, burst_starts, burst_tenths)
       values (1, 2022, 1, array[0], array[0])
       """
-    with db.Pool = db.new_pool(), db.Db = test_db.of_scene() {
-      expect db.execute(db.unchecked(statement)) fails error.Error { status: 400, .. }
-    }
+    expect scene.run_sql(statement) fails error.Error { status: 400, .. }
   })
 }
