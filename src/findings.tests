@@ -110,6 +110,61 @@ test "ranks run across gauges, and roads that tie are in the order of their name
   })
 }
 
+test "roads with no culverts are listed by the code points of their names" {
+  with_server(() => {
+    dana = scene.add_account("dana", :designer)
+    for name in ["airport Road", "Zinc Lane", "Route 9", "Route 10"] {
+      expect scene.add_road(dana, name).status() == 201
+    }
+
+    shown = json.decode<Findings>(dana.get("/undersized").body)
+    expect shown.roads.map(list => list.road.name)
+      == ["Route 10", "Route 9", "Zinc Lane", "airport Road"]
+    for list in shown.roads {
+      expect list.undersized == [] and list.unassessed == [] and list.adequate_count == 0
+    }
+
+    expect shown.gauges == []
+  })
+}
+
+// ## Years with no rain
+
+test "a last year of empty depths is outside the record" {
+  with_server(() => {
+    office = set_up_office(60)
+    (tess, dana) = (office.technician, office.designer)
+    lines = scene.june_storms(2015, 60, [30, 60, 10, 50, 20])
+      + scene.dry_years(2020, 2020, 60).map(line => line.replace(",0", ","))
+    expect scene.upload(tess, 1, lines.join("\n")).body
+      == `{"added":43824,"replaced":0,"unchanged":8784}`
+
+    years = dana.get("/gauges/1/years")
+    expect List.filled_by(years.int_at("usable.size"), at => years.int_at("usable.{at}.year"))
+      == [2015, 2016, 2017, 2018, 2019]
+    expect years.json_at("excluded") == "[]"
+
+    reply = assess_new(dana, "km 4", scene.four_year_pipe)
+    expect reply.json_at("undersized.storm.depth_mm") == "55.0"
+    expect reply.json_at("undersized.excess_m3s") == "0.250"
+    expect reply.int_at("undersized.percent_of_capacity") == 110
+  })
+}
+
+test "a year of zeros counts, and can pass a culvert" {
+  with_server(() => {
+    dana = set_up_office(60, six_years() + scene.dry_years(2021, 2021, 60)).designer
+    expect dana.get("/gauges/1/years").int_at("usable.size") == 7
+    expect dana.get("/gauges/1/storm?minutes=60&return_period_years=7").json_at("depth_mm")
+      == "58.6"
+
+    reply = assess_new(dana, "km 4", scene.four_year_pipe)
+    expect reply.json_at("adequate.storm.depth_mm") == "50.0"
+    expect reply.json_at("adequate.flow_m3s") == "2.500"
+    expect reply.int_at("adequate.percent_of_capacity") == 100
+  })
+}
+
 // ## Storms that leave out usable years
 
 // The gauge's wet years are 2020 and 2021, and they lack one hourly reading in every `gap_every`.

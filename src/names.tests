@@ -1,8 +1,8 @@
 import json
 import keys
 import tasks
-import server/scenarios
-import ./scene { culvert_json, daily_pipe, test_keys, with_server }
+import server/scenarios { Reply }
+import ./scene { Office, culvert_json, daily_pipe, test_keys, with_server }
 
 with scenarios
 with Keys, keys.KeyChecks = test_keys()
@@ -43,19 +43,39 @@ test "a name is kept as it was sent, and a space still counts" {
   })
 }
 
+table Owner | taken: Str {
+  gauge     | "Another gauge has that name."
+  road      | "Another road has that name."
+  culvert   | "Another culvert on that road has that name."
+}
+
+fn Owner.add(self, office: Office, name: Str) -> Reply {
+  match self {
+    :gauge => scene.add_gauge(office.technician, name, 5)
+    :road => scene.add_road(office.designer, name)
+    :culvert => office.designer.post("/culverts", culvert_json(1, name, daily_pipe(1)))
+  }
+}
+
+test "a name may have 100 characters, however many bytes they take" {
+  owner = each(Owner.all)
+  with_server(() => {
+    office = scene.set_up_office(60)
+    too_long = owner.add(office, "路".repeat(101))
+    expect too_long.status() == 400 and too_long.text_at("field") == "name"
+
+    expect owner.add(office, "路".repeat(100)).status() == 201
+    again = owner.add(office, "路".repeat(100))
+    expect again.status() == 409 and again.text_at("code") == "name_taken"
+    expect again.text_at("error") == owner.taken
+  })
+}
+
 test "of those who add a name at the same time, one gets it" {
   with_server(() => {
     office = scene.set_up_two_roads()
     spellings = ["Straße", "Straße", "STRASSE"]
-    statuses = tasks.map_index(9, i => {
-      name = spellings[i % 3]
-      match i / 3 {
-        0 => scene.add_gauge(office.technician, name, 5).status()
-        1 => scene.add_road(office.designer, name).status()
-        else => office.designer.post("/culverts", culvert_json(1, name, daily_pipe(1))).status()
-      }
-    })
-
+    statuses = tasks.map_index(9, i => Owner.all[i / 3].add(office, spellings[i % 3]).status())
     for of_one_kind in statuses.chunks(3) { expect of_one_kind.sorted() == [201, 409, 409] }
   })
 }

@@ -66,6 +66,55 @@ test "a report that's out of date can be rejected, but not approved" {
   })
 }
 
+test "a report is current again once a correction is undone" {
+  with_server(() => {
+    office = scene.set_up_office(60, scene.six_years())
+    (tess, rex) = (office.technician, office.reviewer)
+    scene.add_culvert(office.designer, 1, "km 4", scene.four_year_pipe)
+    expect office.designer.post("/reports", `{"road_id":1}`).status() == 201
+
+    expect upload(tess, 1, "2016-06-01T12:00:00Z,90", replaces: true).status() == 200
+    expect rex.get("/reports/1").json_at("is_current") == "false"
+    refusal = approve(rex, 1)
+    expect refusal.status() == 409 and refusal.text_at("code") == "out_of_date"
+
+    expect upload(tess, 1, "2016-06-01T12:00:00Z,60", replaces: true).status() == 200
+    expect rex.get("/reports/1").json_at("is_current") == "true"
+    expect approve(rex, 1).status() == 200
+  })
+}
+
+test "a rejection may have a comment of 1 to 10,000 characters, and is final" {
+  with_server(() => {
+    rex = set_up().reviewer
+    for size in [0, 10_001] {
+      refusal = decide(rex, :reject, "\u{e9}".repeat(size))
+      expect refusal.status() == 400 and refusal.text_at("field") == "comment"
+    }
+
+    expect decide(rex, :reject, "\u{e9}".repeat(10_000)).status() == 200
+    expect rex.get("/reports?status=rejected").int_at("items.0.id") == 1
+    expect rex.get("/reports/1").json_at("is_current") == "true"
+
+    late = approve(rex, 1)
+    expect late.status() == 409 and late.text_at("code") == "already_reviewed"
+  })
+}
+
+test "a report of nothing can be approved, and stays so once there's a road" {
+  with_server(() => {
+    (dana, rex) = (scene.add_account("dana", :designer), scene.add_account("rex", :reviewer))
+    nothing = `{"roads":[],"gauges":[]}`
+    expect dana.get("/undersized").body == nothing
+    expect dana.post("/reports", `{}`).status() == 201 and approve(rex, 1).status() == 200
+
+    expect scene.add_road(dana, "Route 9").status() == 201
+    later = rex.get("/reports/1")
+    expect later.text_at("report.status") == "approved" and later.json_at("findings") == nothing
+    expect later.json_at("is_current") == "false"
+  })
+}
+
 test "drizzle, or work on another road, doesn't hold up an approval" {
   with_server(() => {
     office = set_up()
