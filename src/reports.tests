@@ -1,10 +1,6 @@
 import keys
 import tasks
-import server/db { Schema }
 import server/scenarios { Reply, TestClient, kill, start }
-import server/test_db
-import ./database
-import ./main as service
 import ./scene { Office, approve, daily_pipe, test_keys, upload, with_server }
 
 with scenarios
@@ -169,27 +165,6 @@ test "the database itself refuses to change findings, or to take anyone else's a
   })
 }
 
-const outdated_rows: Sql = embed "reports_outdated.sql"
-
-test "an older build's report is out of date just if it passed a culvert on too few years" {
-  test_db.run(service.main, database.Migrations.steps[..12], inserts: [outdated_rows], () => {
-    rex = scene.add_account("rex", :reviewer)
-    expect rex.get("/culverts/1/assessment").body == `{"unassessed":"gaps_too_frequent"}`
-    list = rex.get("/undersized?road_id=1")
-    expect list.text_at("roads.0.unassessed.0.reason") == "gaps_too_frequent"
-    expect list.int_at("roads.0.adequate_count") == 0
-
-    passed = rex.get("/reports/1")
-    expect passed.int_at("findings.roads.0.adequate_count") == 1
-    expect passed.json_at("findings.gauges") == list.json_at("gauges")
-    expect passed.json_at("is_current") == "false"
-    expect approve(rex, 1).text_at("code") == "out_of_date"
-
-    expect rex.get("/reports/2").json_at("is_current") == "true"
-    expect approve(rex, 2).text_at("status") == "approved"
-  })
-}
-
 test "a report keeps its known failure after a correction takes that away" {
   with_server(() => {
     office = scene.set_up_office(60, scene.six_years())
@@ -204,47 +179,5 @@ test "a report keeps its known failure after a correction takes that away" {
     saved = dana.get("/reports/1").json_at("findings.roads.0.undersized.0.demand")
     expect saved == demand and saved.contains(`"at_least":true`)
     expect approve(office.reviewer, 1).text_at("code") == "out_of_date"
-  })
-}
-
-const six_year_rows: Sql = embed "reports_six_years.sql"
-const short_record_rows: Sql = embed "reports_short_record.sql"
-
-test "an older build's report is out of date if it has a known failure, and otherwise current" {
-  inserts = [six_year_rows, short_record_rows]
-  test_db.run(service.main, database.Migrations.steps[..12], inserts: inserts, () => {
-    rex = scene.add_account("rex", :reviewer)
-    assessment = rex.get("/culverts/1/assessment")
-    expect assessment.json_at("undersized.excess_m3s") == "0.420"
-    expect assessment.json_at("undersized.at_least") == "true"
-    expect rex.get("/culverts/1/rating").int_at("rated.fails_at.storm.return_period_years") == 4
-
-    outdated = rex.get("/reports/1")
-    expect outdated.text_at("findings.roads.0.unassessed.0.reason") == "record_too_short"
-    expect outdated.json_at("is_current") == "false"
-    expect approve(rex, 1).text_at("code") == "out_of_date"
-
-    expect rex.get("/reports/2").json_at("is_current") == "true"
-    expect approve(rex, 2).text_at("status") == "approved"
-  })
-}
-
-const coarse_gauge_rows: Sql = embed "reports_coarse_gauge.sql"
-
-test "an older build's report is out of date just if one of its quick culverts is known to fail" {
-  inserts = [six_year_rows, coarse_gauge_rows]
-  test_db.run(service.main, database.Migrations.steps[..12], inserts: inserts, () => {
-    rex = scene.add_account("rex", :reviewer)
-    assessment = rex.get("/culverts/1/assessment")
-    expect assessment.json_at("undersized.excess_m3s") == "0.125"
-    expect assessment.json_at("undersized.at_least") == "true"
-
-    outdated = rex.get("/reports/1")
-    expect outdated.text_at("findings.roads.0.unassessed.0.reason") == "gauge_too_coarse"
-    expect outdated.json_at("is_current") == "false"
-    expect approve(rex, 1).text_at("code") == "out_of_date"
-
-    expect rex.get("/reports/2").json_at("is_current") == "true"
-    expect approve(rex, 2).text_at("status") == "approved"
   })
 }

@@ -1,5 +1,5 @@
--- For reports.tests: rows as a build wrote them that had no `gaps_too_frequent`. The gauge's wet
--- years, 2020 and 2021, lack every eleventh reading. Each road has a pending report.
+-- Rows as a build wrote them that had no `gaps_too_frequent`. This needs no other file. The gauge's
+-- wet years, 2020 and 2021, lack every eleventh reading.
 insert into account (name, role) values ('dana', 'designer');
 insert into gauge (name, interval_minutes) values ('Mill Creek', 60);
 

@@ -1,5 +1,5 @@
--- For reports.tests: a designer, two roads, and a gauge with the readings of `scene.six_years`, as
--- older builds wrote them.
+-- The base for each six_years_plus_*.sql: a designer, two roads, and a gauge with the readings of
+-- `scene.six_years`, as older builds wrote them.
 insert into account (name, role) values ('dana', 'designer');
 insert into gauge (name, interval_minutes) values ('Mill Creek', 60);
 
@@ -20,8 +20,9 @@ insert into gauge_year (gauge_id, year, readings, burst_starts, burst_sizes, bur
 
 insert into road (name) values ('Route 9'), ('Valley Road');
 
--- Each report on this gauge ends with its rainfall table.
-create view report_end (gauges) as select
+-- Each report on this gauge ends with its rainfall table, so those files take it from this view.
+-- `on_six_years` in old_reports.tests drops it afterward.
+create view six_years_rainfall (gauges) as select
   '"gauges":[{"gauge":{"id":1,"name":"Mill Creek","interval_minutes":60},"rainfall":{"excluded_years":[],"rows":['
   '{"minutes":60,"years_of_record":6,"years_without_window":[],"storms":['
   '{"minutes":60,"return_period_years":2,"depth_mm":35.0,"intensity_mm_per_hour":35.0},'

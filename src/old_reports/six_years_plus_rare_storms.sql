@@ -1,5 +1,5 @@
--- For reports.tests, after reports_six_years.sql: rows as a build wrote them that had no `at_least`.
--- Each road has a pending report.
+-- Runs after six_years_base.sql. Rows as a build wrote them that left every culvert unassessed if
+-- its storm was too rare for the record.
 insert into culvert (road_id, gauge_id, name, capacity_m3s, drainage_area_ha, runoff_fraction,
     concentration_minutes, return_period_years) values
   (1, 1, 'km 4', 2.5, 36, 0.5, 60, 50),
@@ -9,7 +9,7 @@ insert into culvert (road_id, gauge_id, name, capacity_m3s, drainage_area_ha, ru
   (2, 1, 'full', 2.92, 36, 0.5, 60, 50);
 
 insert into report (road_id, created_by, findings)
-  select road_id, 2, roads || gauges from report_end, (values (1,
+  select road_id, 2, roads || gauges from six_years_rainfall, (values (1,
     '{"roads":[{"road":{"id":1,"name":"Route 9"},"undersized":[],'
     '"unassessed":[{"culvert":{"id":1,"road_id":1,"gauge_id":1,"name":"km 4",'
     '"design":{"capacity_m3s":2.500,"drainage_area_ha":36.00,"runoff_fraction":0.500,"concentration_minutes":60,"return_period_years":50}},"reason":"record_too_short"}],"adequate_count":0}],'
@@ -21,6 +21,4 @@ insert into report (road_id, created_by, findings)
     '{"minutes":60,"return_period_years":4,"depth_mm":52.5,"intensity_mm_per_hour":52.5},"flow_m3s":2.625,"excess_m3s":0.125,"percent_of_capacity":105}}],'
     '"unassessed":[{"culvert":{"id":5,"road_id":2,"gauge_id":1,"name":"full",'
     '"design":{"capacity_m3s":2.920,"drainage_area_ha":36.00,"runoff_fraction":0.500,"concentration_minutes":60,"return_period_years":50}},"reason":"record_too_short"}],"adequate_count":1}],'
-  )) saved (road_id, roads) order by road_id;
-
-drop view report_end
+  )) saved (road_id, roads) order by road_id
