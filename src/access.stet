@@ -1,6 +1,6 @@
 // Who is calling, and which tables they may change. A statement takes each table from one of these
-// functions, and one that allows writing asks for a caller in the right role. Call a `lock_`
-// function before you read anything that the write depends on.
+// functions, and one that allows writing asks for a caller in the right role. The claims in
+// main.stet say which code may call those.
 
 import error
 import json { Json }
@@ -12,7 +12,6 @@ import server/http { SignedIn, Staff }
 import server/row_ids { Id }
 import server/tables
 import server/verbs
-import ./locks
 
 // ## Callers
 
@@ -52,8 +51,8 @@ fn find_bearer(token_hash: [u8; 32]) -> auth.LookupResult<Bearer> {
   :found(Bearer { account_id: owner.id, token_hash }, Int(owner.role))
 }
 
-// A caller signs in before their request's body arrives, so a write has to look again. It also
-// looks after any wait for one of the locks below.
+// A caller signs in before their request's body arrives, so a write has to look again. Most also
+// look after they wait for a lock (locks.stet).
 fn Bearer.check_token(self, edit tx: Tx) {
   hash = @token_hash else return
   if Accounts.whole().any_owner_lookup_in<TokenOwner>(edit tx, "token_hash", hash) is none {
@@ -105,14 +104,6 @@ pub Reviewer is verbs.Caller<Bearer> {
   }
 }
 
-// Waits for any change that's being saved, and keeps later ones waiting until the commit.
-pub fn Reviewer.freeze_findings(self, edit tx: Tx) {
-  claim if succeeds { locks.exclude_changes called }
-
-  locks.exclude_changes(edit tx)
-  @bearer.check_token(edit tx)
-}
-
 pub check Admin { staff: Staff<Bearer> }
 
 pub Admin is verbs.Caller<Bearer> {
@@ -122,6 +113,11 @@ pub Admin is verbs.Caller<Bearer> {
     Admin { staff: by }
   }
 }
+
+pub fn Technician.check_token(self, edit tx: Tx) { @bearer.check_token(edit tx) }
+pub fn Designer.check_token(self, edit tx: Tx) { @bearer.check_token(edit tx) }
+pub fn Reviewer.check_token(self, edit tx: Tx) { @bearer.check_token(edit tx) }
+pub fn Admin.check_token(self, edit tx: Tx) { @staff.id.check_token(edit tx) }
 
 // ## Tables
 // The service has one highway agency's data, so anyone who's signed in may read all of it, apart
@@ -137,9 +133,7 @@ Accounts is tables.Unowned {
 
 pub fn accounts() -> sql.Rows<Account> { Accounts.readable() }
 
-pub fn Admin.lock_accounts(self, edit tx: Tx) -> sql.Writable<Accounts, sql.Everyone> {
-  locks.hold(edit tx, :accounts)
-  @staff.id.check_token(edit tx)
+pub fn Admin.accounts(self) -> sql.Writable<Accounts, sql.Everyone> {
   Accounts.whole().for_staff(@staff)
 }
 
@@ -156,15 +150,7 @@ pub Gauges is row_ids.Table {
 }
 
 pub fn gauges() -> sql.Rows<Gauges> { Gauges.rows().read_only() }
-
-// A load locks just its own gauge's row.
-pub fn Technician.gauges_to_load(self) -> sql.Writable<Gauges, sql.Everyone> { Gauges.rows() }
-
-pub fn Technician.lock_gauges(self, edit tx: Tx) -> sql.Writable<Gauges, sql.Everyone> {
-  locks.hold(edit tx, :gauge_names)
-  @bearer.check_token(edit tx)
-  Gauges.rows()
-}
+pub fn Technician.gauges(self) -> sql.Writable<Gauges, sql.Everyone> { Gauges.rows() }
 
 pub type Days {}
 Days is tables.Shared { name = "gauge_day" }
@@ -193,18 +179,7 @@ pub Roads is row_ids.Table {
 }
 
 pub fn roads() -> sql.Rows<Roads> { Roads.rows().read_only() }
-
-pub fn Designer.lock_roads(self, edit tx: Tx) -> sql.Writable<Roads, sql.Everyone> {
-  locks.exclude_approvals(edit tx)
-  locks.hold(edit tx, :road_names)
-  @bearer.check_token(edit tx)
-  Roads.rows()
-}
-
-// Until the commit, nobody else can give a culvert a name on this road.
-pub fn Designer.lock_names_on_road(self, edit tx: Tx, id: Id<Roads>) -> Id<Roads>? {
-  tx.one<Id<Roads>>("select id from {Roads.rows()} where id = {id} for no key update")
-}
+pub fn Designer.roads(self) -> sql.Writable<Roads, sql.Everyone> { Roads.rows() }
 
 pub type Culverts {}
 Culverts is tables.Shared { name = "culvert" }
@@ -215,13 +190,7 @@ pub Culverts is row_ids.Table {
 }
 
 pub fn culverts() -> sql.Rows<Culverts> { Culverts.rows().read_only() }
-
-// This only keeps approvals out, so also lock the culvert that you read, and its road.
-pub fn Designer.lock_culverts(self, edit tx: Tx) -> sql.Writable<Culverts, sql.Everyone> {
-  locks.exclude_approvals(edit tx)
-  @bearer.check_token(edit tx)
-  Culverts.rows()
-}
+pub fn Designer.culverts(self) -> sql.Writable<Culverts, sql.Everyone> { Culverts.rows() }
 
 pub type Reports {}
 

@@ -31,7 +31,7 @@ data NewAccount is Json { name: Name, role: Role }
 data Added is Json, Row { id: Int }
 
 fn add_account(admin: Admin, edit tx: Tx, new: NewAccount) -> Created<Added> {
-  rows = admin.lock_accounts(edit tx)
+  rows = locks.for_account_change(admin, edit tx)
   Created(row.required(tx.execute_one<Added>("""
     insert into {rows} (name, role) values ({new.name}, {new.role})
     returning *
@@ -40,7 +40,7 @@ fn add_account(admin: Admin, edit tx: Tx, new: NewAccount) -> Created<Added> {
 
 // The account's last token stops working. `must_change` fails with 404 if no row matches.
 fn replace_token(admin: Admin, edit tx: Tx, id: Int) -> http.Response {
-  rows = admin.lock_accounts(edit tx)
+  rows = locks.for_account_change(admin, edit tx)
   token = auth.new_token()
   tx.must_change("update {rows} set token_hash = {token.hash} where id = {id}")
   http.json_with_token(201, "token", token)
@@ -48,6 +48,6 @@ fn replace_token(admin: Admin, edit tx: Tx, id: Int) -> http.Response {
 
 // For someone who has left. Their account stays, since reports name it.
 fn revoke_token(admin: Admin, edit tx: Tx, id: Int) {
-  rows = admin.lock_accounts(edit tx)
+  rows = locks.for_account_change(admin, edit tx)
   tx.must_change("update {rows} set token_hash = null where id = {id}")
 }

@@ -56,8 +56,8 @@ fn show_culvert(_: SignedIn<Bearer>, id: Id<Culverts>) -> Culvert {
 }
 
 // The table's constraints refuse most of these too, but can't tell the designer what to mend.
-fn Details.check(self, designer: Designer, edit tx: Tx, before: Culvert?) {
-  _ = error.check_field("road_id", designer.lock_names_on_road(edit tx, @road_id), "names no road")
+fn Details.hold_road_and_check(self, designer: Designer, edit tx: Tx, before: Culvert?) {
+  _ = error.check_field("road_id", locks.hold_road(designer, edit tx, @road_id), "names no road")
   _ = error.check_field("gauge_id", tx.find<Gauge>(access.gauges(), @gauge_id), "names no gauge")
 
   // A culvert may always keep its name, even one that an older build let two of them have.
@@ -71,8 +71,8 @@ fn Details.check(self, designer: Designer, edit tx: Tx, before: Culvert?) {
 }
 
 fn add_culvert(designer: Designer, edit tx: Tx, new: Details) -> Created<Culvert> {
-  rows = designer.lock_culverts(edit tx)
-  new.check(designer, edit tx, none)
+  rows = locks.for_culvert_change(designer, edit tx)
+  new.hold_road_and_check(designer, edit tx, none)
   design = new.design
   Created(row.required(tx.execute_one<Culvert>("""
     insert into {rows} (road_id, gauge_id, name, capacity_m3s, drainage_area_ha,
@@ -90,7 +90,7 @@ fn change_culvert(
   id: Id<Culverts>,
   patch: http.Patch<Details>,
 ) -> Culvert {
-  rows = designer.lock_culverts(edit tx)
+  rows = locks.for_culvert_change(designer, edit tx)
   before = error.found(tx.find_for_update<Culvert>(rows, id))
   details = patch.applied_to(Details {
     road_id: before.road_id,
@@ -99,7 +99,7 @@ fn change_culvert(
     design: before.design,
   })
 
-  details.check(designer, edit tx, before)
+  details.hold_road_and_check(designer, edit tx, before)
 
   Details { road_id, gauge_id, name, design } = take details
   after = Culvert { id, road_id, gauge_id, name, design }
@@ -108,6 +108,6 @@ fn change_culvert(
 }
 
 fn remove_culvert(designer: Designer, edit tx: Tx, id: Id<Culverts>) {
-  rows = designer.lock_culverts(edit tx)
+  rows = locks.for_culvert_change(designer, edit tx)
   tx.must_change("delete from {rows} where id = {id}")
 }

@@ -24,13 +24,6 @@ pub fn find(edit tx: Tx, id: Id<Gauges>) -> Gauge {
   error.found(tx.find<Gauge>(access.gauges(), id))
 }
 
-// Waits for any other load of this gauge to end, and keeps the next one waiting until the commit.
-pub fn lock(technician: Technician, edit tx: Tx, id: Id<Gauges>) -> Gauge {
-  claim if succeeds { Tx.find_for_update returned _ }
-
-  error.found(tx.find_for_update<Gauge>(technician.gauges_to_load(), id))
-}
-
 fn list_gauges(_: SignedIn<Bearer>, paging: owned.Wanted<100>) -> Page<Gauge> {
   db.page<Gauge>(access.gauges(), "id", paging.page())
 }
@@ -38,7 +31,7 @@ fn list_gauges(_: SignedIn<Bearer>, paging: owned.Wanted<100>) -> Page<Gauge> {
 data NewGauge is Json { name: Name, interval_minutes: Interval }
 
 fn add_gauge(technician: Technician, edit tx: Tx, new: NewGauge) -> Created<Gauge> {
-  rows = technician.lock_gauges(edit tx)
+  rows = locks.for_new_gauge(technician, edit tx)
   if names.is_among(new.name, tx.all<Text>("select name from {rows}")) {
     fail error.conflict("Another gauge has that name.", code: "name_taken")
   }

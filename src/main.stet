@@ -20,6 +20,7 @@ import ./readings
 import ./reports
 import ./roads
 import ./summaries
+import ./locks
 
 // No route can change the readings without the summaries, or the summaries without the readings.
 claim never uses access.Technician.days except [readings.save_days]
@@ -29,13 +30,18 @@ claim never uses access.Technician.years except [readings.save_days]
 claim never uses access.Reviewer.reports except [reports.review]
 claim never uses access.Designer.reports except [reports.add_report]
 
-// Nor add a gauge without the lock that keeps their names apart.
-claim never uses access.Technician.gauges_to_load except [gauges.lock]
+// A route gets each of these tables only from the function that takes its locks. So none can add a
+// gauge without the lock that keeps two from taking one name. `hold_gauge` and `hold_road` need a
+// table to lock a row, and don't pass it on.
+claim never uses access.Technician.gauges except [locks.for_new_gauge, locks.hold_gauge]
+claim never uses access.Designer.roads except [locks.for_new_road, locks.hold_road]
+claim never uses access.Designer.culverts except [locks.for_culvert_change]
+claim never uses access.Admin.accounts except [locks.for_account_change]
 
-// Readings are saved in a transaction that no other write can make start over. It isn't
-// serializable, so it has to hold their gauge's lock.
+// A load saves whole days that it read earlier, so it has to hold their gauge's lock in the same
+// transaction, or it could overwrite another load's readings.
 claim before readings.save_days(_, _, gauge, _) inside db.bulk_transaction {
-  any gauges.lock(_, _, _) returned locked { locked == gauge }
+  any locks.hold_gauge(_, _, _) returned locked { locked == gauge }
 }
 
 fn add_routes(edit router: http.Router<Bearer>) {

@@ -120,10 +120,10 @@ fn load(
 
   // The stored days are read under the lock, so no other load's readings are overwritten.
   claim before read_days(_, read_from, _) {
-    any gauges.lock(_, _, _) returned locked { locked == read_from }
+    any locks.hold_gauge(_, _, _) returned locked { locked == read_from }
   }
 
-  gauge = gauges.lock(technician, edit tx, id)
+  gauge = locks.hold_gauge(technician, edit tx, id)
   readings = reading_file.parse(file.bytes, gauge.interval_minutes, Clock.now())
 
   var dates = readings.map(reading => reading.day)

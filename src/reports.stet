@@ -106,7 +106,7 @@ fn review(reviewer: Reviewer, edit tx: Tx, id: Id<Reports>, given: Review) -> Re
   }
 
   // That data can't change between the check and the commit.
-  claim before Stored.is_current(_, _) { Reviewer.freeze_findings returned _ }
+  claim before Stored.is_current(_, _) { locks.for_approval returned _ }
 
   stored = error.found(tx.find_for_update<Stored>(reviewer.reports(), id))
   if stored.report.status is not :pending {
@@ -114,7 +114,7 @@ fn review(reviewer: Reviewer, edit tx: Tx, id: Id<Reports>, given: Review) -> Re
   }
 
   if given.decision is :approve {
-    reviewer.freeze_findings(edit tx)
+    locks.for_approval(reviewer, edit tx)
     if not stored.is_current(edit tx) {
       fail error.conflict(
         "The findings have changed since that report was saved. A designer has to save a new one.",

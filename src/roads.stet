@@ -26,7 +26,7 @@ fn list_roads(_: SignedIn<Bearer>, paging: owned.Wanted<100>) -> Page<Road> {
 data NewRoad is Json { name: Name }
 
 fn add_road(designer: Designer, edit tx: Tx, new: NewRoad) -> Created<Road> {
-  rows = designer.lock_roads(edit tx)
+  rows = locks.for_new_road(designer, edit tx)
   if names.is_among(new.name, tx.all<Text>("select name from {rows}")) {
     fail error.conflict("Another road has that name.", code: "name_taken")
   }
