@@ -150,33 +150,54 @@ spec fn rests_on_every_usable_year(storm: Storm, record: History) -> Bool {
   record.counts_every_usable_year(storm.minutes / record.interval)
 }
 
+// True if this is the culvert's demand in the nearest storm to its own that the gauge can give.
+spec fn Demand.is_for_nearest_storm(self, design: Design, record: History) -> Bool {
+  design.concentration_minutes - record.interval < @storm.minutes
+    and @storm.minutes <= max(design.concentration_minutes, record.interval)
+    and @storm.minutes % record.interval == 0
+    and @storm.return_period_years == min(design.return_period_years, years_for(design, record))
+    and storm_at(design, record, @storm.return_period_years) == @storm
+    and @is_for(design)
+}
+
 pub fn assess(design: Design, record: History) -> Assessment {
   spec years = years_for(design, record)
   spec is_quick = is_under_one_reading(design, record)
+  spec has_own_storm = not is_quick and design.return_period_years <= years
 
-  // Rounding never passes a culvert that overflows, or fails one that doesn't.
-  claim if result is :adequate(demand) { not overflows(design, demand.storm) }
-  claim if result is :undersized(demand) { overflows(design, demand.storm) }
-
-  // A culvert never passes on a part of the record, since the rest may have been wetter.
-  claim if result is :adequate(demand) { rests_on_every_usable_year(demand.storm, record) }
-
-  // One that's quicker than its gauge's readings never passes, and is marked if it fails.
-  claim if is_quick {
-    result is :unassessed(:gauge_too_coarse) or (result is :undersized(demand) and demand.at_least)
+  // It passes only on its own storm, and never on a part of the record, since the rest may have
+  // been wetter.
+  claim if result is :adequate(demand) {
+    has_own_storm
+      and demand.is_for_nearest_storm(design, record)
+      and storm_for(design, record) == demand.storm
+      and rests_on_every_usable_year(demand.storm, record)
+      and not overflows(design, demand.storm)
+      and not demand.at_least
   }
 
-  // Nobody sizes a replacement from a burst that was spread out, without being warned.
-  claim if result is :undersized(demand) and demand.storm.minutes > design.concentration_minutes {
-    demand.at_least
+  // It fails only in a storm that overflows it, which is marked just if that isn't its own.
+  claim if result is :undersized(demand) {
+    demand.is_for_nearest_storm(design, record)
+      and overflows(design, demand.storm)
+      and demand.at_least == (not has_own_storm)
   }
 
-  // One that overflows is undersized, whichever years its storm rests on.
-  claim if storm_for(design, record) is some(storm) and overflows(design, storm) {
-    result is :undersized(_)
+  // If the gauge gives its own storm, only a usable year that's left out can stop a verdict.
+  claim if result is :unassessed(obstacle) {
+    if has_own_storm {
+      obstacle is :gaps_too_frequent
+        and storm_for(design, record) is some(storm)
+        and not rests_on_every_usable_year(storm, record)
+    } else if is_quick {
+      obstacle is :gauge_too_coarse
+    } else {
+      obstacle is :longer_than_a_day | :record_too_short
+    }
   }
 
-  // A short record never hides a culvert that fails in a storm that it's meant to carry.
+  // Nothing hides a culvert that fails in a storm that it's meant to carry: not a short record, a
+  // coarse gauge or gaps.
   claim every period: ReturnPeriod {
     if period <= design.return_period_years and storm_at(design, record, period) is some(storm) {
       result is :undersized(_) or not overflows(design, storm)
@@ -186,35 +207,6 @@ pub fn assess(design: Design, record: History) -> Assessment {
       rarer_overflows_too(design, record, period, min(design.return_period_years, years))
     }
   }
-
-  claim if result is :adequate(demand) | :undersized(demand) {
-    design.concentration_minutes - record.interval < demand.storm.minutes
-      and demand.storm.minutes <= max(design.concentration_minutes, record.interval)
-      and demand.storm.minutes % record.interval == 0
-      and demand.storm.return_period_years == min(design.return_period_years, years)
-      and storm_at(design, record, demand.storm.return_period_years) == demand.storm
-      and demand.is_for(design)
-  }
-
-  // A commoner storm than the culvert's own never passes it, and is always marked.
-  claim if result is :adequate(demand) {
-    storm_for(design, record) == demand.storm and not demand.at_least
-  }
-
-  claim if result is :undersized(demand) {
-    demand.at_least == (is_quick or design.return_period_years > years)
-  }
-
-  // Gaps only stop a culvert from passing if they leave out a usable year.
-  claim if result is :unassessed(:gaps_too_frequent) {
-    storm_for(design, record) is some(storm) and not rests_on_every_usable_year(storm, record)
-  }
-
-  claim (result is :adequate(_) | :undersized(_) | :unassessed(:gaps_too_frequent))
-    == ((not is_quick and design.return_period_years <= years)
-      or (years >= 2
-        and storm_at(design, record, min(design.return_period_years, years)) is some(storm)
-        and overflows(design, storm)))
 
   width = width_for(design, record) else return :unassessed(:longer_than_a_day)
   minutes = width * record.interval

@@ -103,7 +103,6 @@ pub fn History.usable_years(self) -> List<Coverage> {
 }
 
 pub fn History.excluded_years(self) -> List<Coverage> {
-  claim every summary in @years { @is_usable(summary) or result.has(@coverage(summary)) }
   claim result
     == @years.filter(summary => not @is_usable(summary)).map(summary => @coverage(summary))
 
