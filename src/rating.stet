@@ -5,7 +5,7 @@ import time { Year }
 import ./flow { Demand, Design, Obstacle, overflows, storm_at }
 import ./history { History, Maximum }
 import ./storms
-import ./units { Millimeters, Minutes, ReturnPeriod }
+import ./units { Millimeters, Minutes, ReturnPeriod, Width }
 
 pub data Rated {
   minutes: Minutes,
@@ -89,12 +89,23 @@ pub fn rate(design: Design, record: History) -> Rating {
   }
 
   width = flow.width_for(design, record) else return :unrated(:longer_than_a_day)
+  rated = try_each_storm(design, record, width)
+  if flow.is_quicker_than_gauge(design, record) { return rate_quick(rated) }
+  if rated.years_of_record < 2 { return :unrated(:record_too_short) }
+  :rated(rated)
+}
+
+// A storm that outlasts the culvert understates its flow, so it can only show that it fails.
+fn rate_quick(take rated: Rated) -> Rating {
+  demand = rated.fails_at else return :unrated(:gauge_too_coarse)
+  :rated(Rated { ..rated, carries: none, fails_at: Demand { ..demand, at_least: true } })
+}
+
+fn try_each_storm(design: Design, record: History, width: Width) -> Rated {
+  proved require flow.width_for(design, record) == width
+
   minutes = width * record.interval
   maxima = record.maxima(width)
-
-  // A storm that outlasts the culvert understates its flow, so it can only show that it fails.
-  at_least = flow.is_quicker_than_gauge(design, record)
-
   var carries: Demand? = none, fails_at: Demand? = none
   for period in 2..maxima.size + 1 {
     invariant every tried: ReturnPeriod {
@@ -110,19 +121,16 @@ pub fn rate(design: Design, record: History) -> Rating {
     invariant fails_at is none or is_no_rarer(fails_at, period)
 
     storm = storms.design_storm(record, minutes, period) else panic("the record has enough years")
-    demand = Demand { ..flow.demand_of(design, storm), at_least }
+    demand = flow.demand_of(design, storm)
     if demand.excess_m3s <= 0 { carries = demand } else if fails_at is none { fails_at = demand }
   }
 
-  if at_least and fails_at is none { return :unrated(:gauge_too_coarse) }
-  if maxima.size < 2 { return :unrated(:record_too_short) }
-
-  // Nothing passes on a floor, or on a part of the record, since the rest may have been wetter.
+  // Nothing passes on a part of the record, since the rest may have been wetter.
   years_without_window = record.years_without_window(width)
-  if at_least or not years_without_window.is_empty() { carries = none }
+  if not years_without_window.is_empty() { carries = none }
 
   overflowing = maxima.filter(maximum => would_overflow(design, maximum, minutes))
-  :rated(Rated {
+  Rated {
     minutes,
     years_of_record: maxima.size,
     carries,
@@ -130,7 +138,7 @@ pub fn rate(design: Design, record: History) -> Rating {
     overflow_years: overflowing.map(maximum => maximum.year),
     excluded_years: record.excluded_years().map(coverage => coverage.year),
     years_without_window,
-  })
+  }
 }
 
 // The depth is spread over the full duration, as a storm's is, even if its run was shorter.
