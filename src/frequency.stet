@@ -2,13 +2,15 @@
 // one at rank m recurs every (n + 1) / m years, which is Weibull's plotting position.
 import ./units { ReturnPeriod, TotalTenths }
 
-pub type Years = Decimal(2)
+// A ranked year's return period. Unlike a storm's, it needn't be a whole number of years.
+pub type ObservedPeriod = Decimal(2)
 
 // The wettest year has rank 1.
-pub fn return_period_at(rank: Size, years: Size) -> Years {
+pub fn return_period_at(rank: Size, years: Size) -> ObservedPeriod {
   require 1 <= rank <= years
 
-  Years.from_ratio(years + 1, rank, :half_even) else panic("a record has under 10,000 years")
+  ObservedPeriod.from_ratio(years + 1, rank, :half_even)
+    else panic("a record has under 10,000 years")
 }
 
 // True if the year at this rank had this depth, in whichever order equal years are ranked.

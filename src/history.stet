@@ -96,17 +96,23 @@ fn History.is_usable(self, summary: YearSummary) -> Bool {
   coverage.missing_readings * 100 <= coverage.expected_readings * max_missing_percent
 }
 
-pub fn History.usable_years(self) -> List<Coverage> {
+pub fn History.usable_coverages(self) -> List<Coverage> {
   claim result == @years.filter(summary => @is_usable(summary)).map(summary => @coverage(summary))
 
   @years.filter_map(summary => if @is_usable(summary) { @coverage(summary) } else { none })
 }
 
-pub fn History.excluded_years(self) -> List<Coverage> {
+pub fn History.excluded_coverages(self) -> List<Coverage> {
   claim result
     == @years.filter(summary => not @is_usable(summary)).map(summary => @coverage(summary))
 
   @years.filter_map(summary => if @is_usable(summary) { none } else { @coverage(summary) })
+}
+
+pub fn History.excluded_years(self) -> List<Year> {
+  claim result == @years.filter(summary => not @is_usable(summary)).map(summary => summary.year)
+
+  @excluded_coverages().map(coverage => coverage.year)
 }
 
 pub spec fn History.counts_every_usable_year(self, width: Width) -> Bool {
@@ -174,7 +180,7 @@ pub fn History.design_depth(self, width: Width, period: ReturnPeriod) -> TotalTe
 pub proof fn each_year_is_listed_once(record: History, width: Width, summary: YearSummary) {
   require record.years.has(summary)
   claim Int(record.maxima(width).any(maximum => maximum.year == summary.year))
-      + Int(record.excluded_years().any(coverage => coverage.year == summary.year))
+      + Int(record.excluded_years().has(summary.year))
       + Int(record.years_without_window(width).has(summary.year))
     == 1
 }

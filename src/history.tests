@@ -10,22 +10,22 @@ test "a year may miss exactly a tenth of its readings, and no more" {
     YearSummary { year: 2021, readings: 8760 - 876 },
     YearSummary { year: 2022, readings: 8760 - 877 },
   ])
-  expect history.usable_years().map(coverage => coverage.year) == [2021]
-  expect history.excluded_years()
+  expect history.usable_coverages().map(coverage => coverage.year) == [2021]
+  expect history.excluded_coverages()
     == [Coverage { year: 2022, expected_readings: 8760, missing_readings: 877 }]
 }
 
 test "years with no readings at all are listed as excluded" {
   history = History(1440, [daily_year(2018, 365, 10), daily_year(2021, 365, 20)])
-  expect history.excluded_years().map(coverage => (coverage.year, coverage.missing_readings))
+  expect history.excluded_coverages().map(coverage => (coverage.year, coverage.missing_readings))
     == [(2019, 365), (2020, 366)]
-  expect History(1440, []).excluded_years() == []
+  expect History(1440, []).excluded_coverages() == []
 }
 
 test "a history can span every year that a reading may have" {
   history = History(1440, [daily_year(1700, 365, 10), daily_year(9999, 365, 20)])
-  expect history.usable_years().map(coverage => coverage.year) == [1700, 9999]
-  expect history.excluded_years().size == 9999 - 1701
+  expect history.usable_coverages().map(coverage => coverage.year) == [1700, 9999]
+  expect history.excluded_coverages().size == 9999 - 1701
 }
 
 test "an excluded year neither feeds an estimate nor lengthens the record" {

@@ -30,7 +30,7 @@ data YearList is Json { usable: List<Coverage>, excluded: List<Coverage> }
 
 fn show_years(_: SignedIn<Bearer>, edit tx: Tx, id: Id<Gauges>) -> YearList {
   record = find_history(edit tx, id)
-  YearList { usable: record.usable_years(), excluded: record.excluded_years() }
+  YearList { usable: record.usable_coverages(), excluded: record.excluded_coverages() }
 }
 
 data Window is http.Query { minutes: Minutes }
@@ -53,7 +53,7 @@ data RankedYear {
   starts_at: Moment,
   covered_minutes: Minutes,
   depth_mm: Millimeters,
-  return_period_years: frequency.Years,
+  return_period_years: frequency.ObservedPeriod,
 }
 
 data Maxima is Json {
@@ -83,7 +83,7 @@ fn show_maxima(_: SignedIn<Bearer>, edit tx: Tx, id: Id<Gauges>, window: Window)
   Maxima {
     minutes: window.minutes,
     maxima,
-    excluded_years: record.excluded_years().map(coverage => coverage.year),
+    excluded_years: record.excluded_years(),
     years_without_window: record.years_without_window(width),
   }
 }
@@ -108,7 +108,7 @@ fn show_storm(
 
 // Says whether the gauge needs more years, or fewer gaps.
 fn too_rare(record: History, width: Width, period: ReturnPeriod) -> error.Error {
-  (usable, with_window) = (record.usable_years().size, record.maxima(width).size)
+  (usable, with_window) = (record.usable_coverages().size, record.maxima(width).size)
   if with_window == usable {
     return error.new(
       422,

@@ -55,7 +55,7 @@ pub fn rate(design: Design, record: History) -> Rating {
   claim if result is :rated(rated) {
     rated.minutes == readings * record.interval
       and rated.years_of_record == record.maxima(readings).size
-      and rated.excluded_years == record.excluded_years().map(coverage => coverage.year)
+      and rated.excluded_years == record.excluded_years()
       and rated.years_without_window == record.years_without_window(readings)
   }
 
@@ -136,7 +136,7 @@ fn try_each_storm(design: Design, record: History, width: Width) -> Rated {
     carries,
     fails_at,
     overflow_years: overflowing.map(maximum => maximum.year),
-    excluded_years: record.excluded_years().map(coverage => coverage.year),
+    excluded_years: record.excluded_years(),
     years_without_window,
   }
 }

@@ -73,7 +73,7 @@ pub spec fn TableRow.is_drawn_from(self, record: History) -> Bool {
 // Has a row for the gauge's own interval, and for each usual duration that's a multiple of it.
 pub fn rainfall_table(record: History) -> RainfallTable {
   claim every row in result.rows { row.is_drawn_from(record) }
-  claim result.excluded_years == record.excluded_years().map(coverage => coverage.year)
+  claim result.excluded_years == record.excluded_years()
 
   var rows: List<TableRow> = [table_row(record, record.interval)]
   for minutes in table_minutes {
@@ -82,7 +82,7 @@ pub fn rainfall_table(record: History) -> RainfallTable {
     }
   }
 
-  RainfallTable { excluded_years: record.excluded_years().map(coverage => coverage.year), rows }
+  RainfallTable { excluded_years: record.excluded_years(), rows }
 }
 
 fn table_row(record: History, minutes: Minutes) -> TableRow {
