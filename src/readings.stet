@@ -2,7 +2,6 @@
 import error
 import json { Json }
 import sha256
-import sql { Row }
 import time { Date }
 import server/db { Tx }
 import server/http { SignedIn }
@@ -12,11 +11,11 @@ import server/verbs { Verbs }
 import ./access { Bearer, Gauges, Technician }
 import ./database
 import ./gauges { Gauge }
-import ./history
 import ./locks
 import ./reading_file { Reading }
+import ./stored_day { StoredDay }
 import ./summaries
-import ./units { Millimeters, Tenths }
+import ./units { Millimeters }
 
 const load_limits = http.Options {
   max_body: 40 << 20,
@@ -28,40 +27,6 @@ pub fn add_routes(edit router: http.Router<Bearer>) {
   router.with(load_limits, group => { group.write("POST /gauges/:id/readings", load_once) })
 
   router.query("GET /gauges/:id/readings/:day", show_day)
-}
-
-// One of a gauge's days. A row for each reading would make a long record slow to save and to read.
-data Day is Row { gauge_id: Id<Gauges>, day: Date, tenths: List<Tenths?> }
-
-fn Day.empty(gauge: Gauge, day: Date) -> Day {
-  missing: Tenths? = none
-  tenths = List.filled(history.readings_per_day(gauge.interval_minutes), missing)
-  Day { gauge_id: gauge.id, day, tenths }
-}
-
-type Change = added | replaced | unchanged | refused
-
-fn Day.put(edit self, reading: Reading, may_replace: Bool) -> Change {
-  require reading.slot < @tenths.size
-
-  claim @tenths.size == (old @tenths).size
-  claim (result is not :refused) == (@tenths[reading.slot] == reading.tenths)
-
-  // A load saves only the days that it's told have changed, and refuses nothing but a conflict.
-  claim (result is :unchanged) == ((old @tenths)[reading.slot] == reading.tenths)
-  claim if result is :refused { not may_replace and (old @tenths)[reading.slot] is not none }
-
-  // No stored reading is lost unless that was asked for, and no other reading is ever touched.
-  claim every slot, before in old @tenths {
-    @tenths[slot] == before or (slot == reading.slot and (may_replace or before is none))
-  }
-
-  stored = @tenths[reading.slot]
-  if stored == reading.tenths { return :unchanged }
-  if stored is not none and not may_replace { return :refused }
-
-  @tenths[reading.slot] = reading.tenths
-  if stored is none { :added } else { :replaced }
 }
 
 data LoadOptions is http.Query { replace: Bool = false }
@@ -114,8 +79,8 @@ fn load(
   file: http.Body,
 ) -> Loaded {
   // A reading is replaced only at the technician's word, and one refusal stops the whole file.
-  claim before Day.put(_, _, may_replace) { may_replace == options.replace }
-  claim before save_days(_, _, _, _) { not Day.put returned :refused }
+  claim before StoredDay.put(_, _, may_replace) { may_replace == options.replace }
+  claim before save_days(_, _, _, _) { not StoredDay.put returned :refused }
   claim if succeeds { save_days returned _ }
 
   // The stored days are read under the lock, so no other load's readings are overwritten.
@@ -132,7 +97,7 @@ fn load(
 
   var days = Map.of(stored, day => (day.day, day)), changed = Set<Date>(), loaded = Loaded {}
   for reading in readings {
-    edit day = days.get_or_insert_by(reading.day, () => Day.empty(gauge, reading.day))
+    edit day = days.get_or_insert_by(reading.day, () => StoredDay.empty(gauge, reading.day))
     change = day.put(reading, options.replace)
     match change {
       :added => loaded.added += 1
@@ -148,14 +113,14 @@ fn load(
   loaded
 }
 
-fn read_days(edit tx: Tx, gauge: Gauge, dates: [Date]) -> List<Day> {
-  tx.all<Day>(
+fn read_days(edit tx: Tx, gauge: Gauge, dates: [Date]) -> List<StoredDay> {
+  tx.all<StoredDay>(
     "select * from {access.days()} where gauge_id = {gauge.id} and day = any({dates}::date[])"
   )
 }
 
 // A claim in main.stet keeps this the only way to write readings.
-fn save_days(technician: Technician, edit tx: Tx, gauge: Gauge, days: [Day]) {
+fn save_days(technician: Technician, edit tx: Tx, gauge: Gauge, days: [StoredDay]) {
   claim if succeeds {
     any summaries.refresh(_, _, refreshed, dates) returned _ {
       refreshed == gauge and every day in days { dates.has(day.day) }
@@ -191,8 +156,8 @@ ShownReading is Json { writes_null = true }
 
 fn show_day(_: SignedIn<Bearer>, edit tx: Tx, id: Id<Gauges>, day: Date) -> List<ShownReading> {
   gauge = gauges.find(edit tx, id)
-  stored = tx.one<Day>("select * from {access.days()} where gauge_id = {id} and day = {day}")
-    else Day.empty(gauge, day)
+  stored = tx.one<StoredDay>("select * from {access.days()} where gauge_id = {id} and day = {day}")
+    else StoredDay.empty(gauge, day)
 
   List.filled_by(stored.tenths.size, slot => {
     reading = Reading { day, slot, tenths: stored.tenths[slot] }

@@ -10,6 +10,7 @@ import ./access { Gauges, Technician, Years }
 import ./database
 import ./gauges { Gauge }
 import ./history { History, YearSummary }
+import ./stored_day { StoredDay }
 import ./units { Interval, Tenths, TotalTenths, Width, minutes_per_day }
 import ./windows { Burst }
 
@@ -106,8 +107,6 @@ fn refresh_year(rows: sql.Writable<Years, sql.Everyone>, edit tx: Tx, gauge: Gau
     """)
 }
 
-data StoredDay is Row { day: Date, tenths: List<Tenths?> }
-
 fn read_year(edit tx: Tx, gauge: Gauge, year: Year) -> List<Tenths?> {
   claim if succeeds {
     result.size == readings_with_next_day(year, gauge.interval_minutes)
@@ -121,7 +120,7 @@ fn read_year(edit tx: Tx, gauge: Gauge, year: Year) -> List<Tenths?> {
 
   (first, last) = (Date { year, month: 1, day: 1 }, Date { year: year + 1, month: 1, day: 1 })
   stored = tx.all<StoredDay>("""
-    select day, tenths from {access.days()}
+    select * from {access.days()}
     where gauge_id = {gauge.id} and day between {first} and {last} order by day
     """)
   lay_out(first, last, history.readings_per_day(gauge.interval_minutes), stored)

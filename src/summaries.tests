@@ -13,7 +13,11 @@ with Keys, keys.KeyChecks = test_keys()
 
 test "days are laid out across a leap day, and one with no row is a gap" {
   (first, last) = (Date { year: 2020, month: 2, day: 28 }, Date { year: 2020, month: 3, day: 1 })
-  stored = [StoredDay { day: first, tenths: [1, none] }, StoredDay { day: last, tenths: [0, 4] }]
+  gauge_id = Id<Gauges>(1)
+  stored = [
+    StoredDay { gauge_id, day: first, tenths: [1, none] },
+    StoredDay { gauge_id, day: last, tenths: [0, 4] },
+  ]
   expect lay_out(first, last, 2, stored) == [1, none, none, none, 0, 4]
 }
 
