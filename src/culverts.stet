@@ -43,6 +43,16 @@ pub fn on_road(road_id: Id<Roads>?) -> sql.Rows<Culverts> {
   access.culverts().where("road_id = {id}")
 }
 
+pub fn group_by_gauge(chosen: [Culvert]) -> List<(Id<Gauges>, List<Culvert>)> {
+  claim result.sum(group => group.1.size) == chosen.size
+  claim every culvert in chosen { result.any(group => group.1.has(culvert)) }
+  claim every group in result { group.1.all(culvert => culvert.gauge_id == group.0) }
+
+  groups = chosen.group_by(culvert => culvert.gauge_id)
+  proof sum_by_groups(chosen, culvert => culvert.gauge_id, groups, _ => 1)
+  groups.map((gauge_id, at_gauge) => (gauge_id, at_gauge))
+}
+
 fn list_culverts(
   _: SignedIn<Bearer>,
   filter: RoadFilter,

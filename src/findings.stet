@@ -1,9 +1,8 @@
-// Assesses and rates culverts against the readings as they're stored now.
+// Assesses culverts against the readings as they're stored now.
 import error
 import json { Json }
-import server/db { Page, Tx }
+import server/db { Tx }
 import server/http { SignedIn }
-import server/owned
 import server/row_ids { Id }
 import server/verbs { Verbs }
 import ./access { Bearer, Culverts, Gauges, Roads }
@@ -12,7 +11,6 @@ import ./flow { Assessment }
 import ./gauges { Gauge }
 import ./history { History }
 import ./ranking { Assessed, RoadList }
-import ./rating { Rating }
 import ./roads { Road }
 import ./storms { RainfallTable }
 import ./summaries
@@ -22,11 +20,7 @@ pub const limits = http.Options { cpu: 20s }
 
 pub fn add_routes(edit router: http.Router<Bearer>) {
   router.query("GET /culverts/:id/assessment", show_assessment)
-  router.query("GET /culverts/:id/rating", show_rating)
-  router.with(limits, group => {
-    group.query("GET /undersized", show_findings)
-    group.query("GET /ratings", list_ratings)
-  })
+  router.with(limits, group => { group.query("GET /undersized", show_findings) })
 }
 
 pub data GaugeTable { gauge: Gauge, rainfall: RainfallTable }
@@ -86,13 +80,12 @@ pub fn current(edit tx: Tx, road_id: Id<Roads>?) -> Findings {
   chosen_roads = read_roads(edit tx, road_id)
   chosen = read_culverts(edit tx, road_id)
   var assessed = List<Assessed>(), tables = List<GaugeTable>()
-  by_gauge = group_by_gauge(chosen)
+  by_gauge = culverts.group_by_gauge(chosen)
   for done, (gauge_id, at_gauge) in by_gauge {
     invariant assessed.size == by_gauge[..done].sum(group => group.1.size)
     invariant every group in by_gauge[..done] { has_all(assessed, group.1) }
 
-    gauge = gauges.find(edit tx, gauge_id)
-    record = summaries.history_of(edit tx, gauge)
+    (gauge, record) = summaries.find_record(edit tx, gauge_id)
     assessed.append(at_gauge.map(culvert => Assessed {
       culvert,
       assessment: flow.assess(culvert.design, record),
@@ -102,16 +95,6 @@ pub fn current(edit tx: Tx, road_id: Id<Roads>?) -> Findings {
   }
 
   Findings { roads: ranking.by_road(chosen_roads, assessed), gauges: tables }
-}
-
-fn group_by_gauge(chosen: [Culvert]) -> List<(Id<Gauges>, List<Culvert>)> {
-  claim result.sum(group => group.1.size) == chosen.size
-  claim every culvert in chosen { result.any(group => group.1.has(culvert)) }
-  claim every group in result { group.1.all(culvert => culvert.gauge_id == group.0) }
-
-  groups = chosen.group_by(culvert => culvert.gauge_id)
-  proof sum_by_groups(chosen, culvert => culvert.gauge_id, groups, _ => 1)
-  groups.map((gauge_id, at_gauge) => (gauge_id, at_gauge))
 }
 
 fn read_roads(edit tx: Tx, road_id: Id<Roads>?) -> List<Road> {
@@ -131,37 +114,6 @@ fn show_findings(_: SignedIn<Bearer>, edit tx: Tx, filter: RoadFilter) -> Findin
 
 fn show_assessment(_: SignedIn<Bearer>, edit tx: Tx, id: Id<Culverts>) -> Assessment {
   culvert = error.found(tx.find<Culvert>(access.culverts(), id))
-  gauge = gauges.find(edit tx, culvert.gauge_id)
-  flow.assess(culvert.design, summaries.history_of(edit tx, gauge))
-}
-
-fn show_rating(_: SignedIn<Bearer>, edit tx: Tx, id: Id<Culverts>) -> Rating {
-  culvert = error.found(tx.find<Culvert>(access.culverts(), id))
-  gauge = gauges.find(edit tx, culvert.gauge_id)
-  rating.rate(culvert.design, summaries.history_of(edit tx, gauge))
-}
-
-data RatedCulvert is Json { culvert: Culvert, rating: Rating }
-
-fn list_ratings(
-  _: SignedIn<Bearer>,
-  edit tx: Tx,
-  filter: RoadFilter,
-  paging: owned.Wanted<100>,
-) -> Page<RatedCulvert> {
-  page = tx.page<Culvert>(culverts.on_road(filter.road_id), "id", paging.page())
-
-  // A hundred gauges' records may not fit in memory, so this holds one at a time.
-  var items = List<RatedCulvert>()
-  for (gauge_id, at_gauge) in group_by_gauge(page.items) {
-    gauge = gauges.find(edit tx, gauge_id)
-    record = summaries.history_of(edit tx, gauge)
-    items.append(at_gauge.map(culvert => RatedCulvert {
-      culvert,
-      rating: rating.rate(culvert.design, record),
-    }))
-  }
-
-  items.sort_by(item => item.culvert.id)
-  Page { items, next: page.next }
+  (_, record) = summaries.find_record(edit tx, culvert.gauge_id)
+  flow.assess(culvert.design, record)
 }

@@ -16,6 +16,7 @@ import ./database
 import ./findings
 import ./gauges
 import ./rainfall
+import ./rating_routes
 import ./readings
 import ./reports
 import ./roads
@@ -52,6 +53,7 @@ fn add_routes(edit router: http.Router<Bearer>) {
   roads.add_routes(edit router)
   culverts.add_routes(edit router)
   findings.add_routes(edit router)
+  rating_routes.add_routes(edit router)
   reports.add_routes(edit router)
   router.health("/healthz", () => true)
 }

@@ -8,7 +8,6 @@ import server/row_ids { Id }
 import server/verbs { Verbs }
 import ./access { Bearer, Gauges }
 import ./frequency
-import ./gauges
 import ./history { Coverage, History }
 import ./storms { RainfallTable, Storm }
 import ./summaries
@@ -21,15 +20,10 @@ pub fn add_routes(edit router: http.Router<Bearer>) {
   router.query("GET /gauges/:id/storm", show_storm)
 }
 
-fn find_history(edit tx: Tx, id: Id<Gauges>) -> History {
-  gauge = gauges.find(edit tx, id)
-  summaries.history_of(edit tx, gauge)
-}
-
 data YearList is Json { usable: List<Coverage>, excluded: List<Coverage> }
 
 fn show_years(_: SignedIn<Bearer>, edit tx: Tx, id: Id<Gauges>) -> YearList {
-  record = find_history(edit tx, id)
+  (_, record) = summaries.find_record(edit tx, id)
   YearList { usable: record.usable_coverages(), excluded: record.excluded_coverages() }
 }
 
@@ -64,7 +58,7 @@ data Maxima is Json {
 }
 
 fn show_maxima(_: SignedIn<Bearer>, edit tx: Tx, id: Id<Gauges>, window: Window) -> Maxima {
-  record = find_history(edit tx, id)
+  (_, record) = summaries.find_record(edit tx, id)
   width = window.width(record)
   ranked = record.maxima(width).sorted_by(maximum => -maximum.burst.tenths)
   maxima = List.filled_by(ranked.size, at => {
@@ -89,7 +83,8 @@ fn show_maxima(_: SignedIn<Bearer>, edit tx: Tx, id: Id<Gauges>, window: Window)
 }
 
 fn show_table(_: SignedIn<Bearer>, edit tx: Tx, id: Id<Gauges>) -> RainfallTable {
-  storms.rainfall_table(find_history(edit tx, id))
+  (_, record) = summaries.find_record(edit tx, id)
+  storms.rainfall_table(record)
 }
 
 data Rarity is http.Query { return_period_years: ReturnPeriod }
@@ -101,7 +96,7 @@ fn show_storm(
   window: Window,
   rarity: Rarity,
 ) -> Storm {
-  record = find_history(edit tx, id)
+  (_, record) = summaries.find_record(edit tx, id)
   (width, period) = (window.width(record), rarity.return_period_years)
   storms.design_storm(record, window.minutes, period) else fail too_rare(record, width, period)
 }

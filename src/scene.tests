@@ -164,6 +164,13 @@ pub const four_year_pipe = Design { ..fifty_year_pipe, return_period_years: 4 }
 // It drains in a third of an hourly reading.
 pub const quick_pipe = Design { ..four_year_pipe, concentration_minutes: 20 }
 
+// Its storm lasts 11 hours, and fills it exactly with 50 mm.
+pub const slow_pipe = Design {
+  ..fifty_year_pipe,
+  concentration_minutes: 690,
+  drainage_area_ha: 396,
+}
+
 // The body that adds a culvert on gauge 1.
 pub fn culvert_json(road_id: Int, name: Str, design: Design) -> Text {
   place = json.object().put("road_id", road_id).put("gauge_id", 1)
@@ -172,6 +179,12 @@ pub fn culvert_json(road_id: Int, name: Str, design: Design) -> Text {
 
 pub fn add_culvert(designer: TestClient, road_id: Int, name: Str, design: Design) {
   expect designer.post("/culverts", culvert_json(road_id, name, design)).status() == 201
+}
+
+// Adds a culvert on road 1 and gauge 1, and returns its assessment.
+pub fn assess_new(designer: TestClient, name: Str, design: Design) -> Reply {
+  id = designer.post("/culverts", culvert_json(1, name, design)).int_at("id")
+  designer.get("/culverts/{id}/assessment")
 }
 
 // Adds culverts 1 to 7. Each is named for the way that it differs from `fifty_year_pipe`.

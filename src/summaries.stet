@@ -31,6 +31,13 @@ fn StoredSummary.summary(self) -> YearSummary {
   YearSummary { year: @year, readings: @readings, bursts }
 }
 
+// Returns the gauge and its record, or fails with 404.
+pub fn find_record(edit tx: Tx, id: Id<Gauges>) -> (Gauge, History) {
+  gauge = gauges.find(edit tx, id)
+  record = history_of(edit tx, gauge)
+  (gauge, record)
+}
+
 pub fn history_of(edit tx: Tx, gauge: Gauge) -> History {
   stored = tx.all<StoredSummary>(
     "select * from {access.years()} where gauge_id = {gauge.id} order by year"
