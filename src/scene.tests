@@ -9,6 +9,7 @@ import server/scenarios { Reply, TestClient, as_user }
 import server/test_db
 import ./access { Role }
 import ./database
+import ./findings { Findings }
 import ./flow { Capacity, Design }
 import ./main as service
 
@@ -185,6 +186,15 @@ pub fn add_culvert(designer: TestClient, road_id: Int, name: Str, design: Design
 pub fn assess_new(designer: TestClient, name: Str, design: Design) -> Reply {
   id = designer.post("/culverts", culvert_json(1, name, design)).int_at("id")
   designer.get("/culverts/{id}/assessment")
+}
+
+// Returns each undersized culvert's road, rank, name and excess, in the reply's order.
+pub fn listed(reply: Reply) -> List<Text> {
+  json.decode<Findings>(reply.body).roads.flat_map(list => {
+    list.undersized.map(
+      row => "{list.road.name}: #{row.rank} {row.culvert.name} {row.demand.excess_m3s}"
+    )
+  })
 }
 
 // Adds culverts 1 to 7. Each is named for the way that it differs from `fifty_year_pipe`.
