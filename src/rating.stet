@@ -82,10 +82,7 @@ pub fn rate(design: Design, record: History) -> Rating {
   }
 
   claim if result is :rated(rated) {
-    rated.overflow_years
-      == record.maxima(readings)
-        .filter(maximum => would_overflow(design, maximum, rated.minutes))
-        .map(maximum => maximum.year)
+    rated.overflow_years == overflow_years(design, record.maxima(readings), rated.minutes)
   }
 
   width = flow.width_for(design, record) else return :unrated(:longer_than_a_day)
@@ -129,16 +126,24 @@ fn try_each_storm(design: Design, record: History, width: Width) -> Rated {
   years_without_window = record.years_without_window(width)
   if not years_without_window.is_empty() { carries = none }
 
-  overflowing = maxima.filter(maximum => would_overflow(design, maximum, minutes))
   Rated {
     minutes,
     years_of_record: maxima.size,
     carries,
     fails_at,
-    overflow_years: overflowing.map(maximum => maximum.year),
+    overflow_years: overflow_years(design, maxima, minutes),
     excluded_years: record.excluded_years(),
     years_without_window,
   }
+}
+
+fn overflow_years(design: Design, maxima: [Maximum], minutes: Minutes) -> List<Year> {
+  claim result
+    == maxima
+      .filter(maximum => flow.is_too_much(design, Millimeters.units(maximum.burst.tenths), minutes))
+      .map(maximum => maximum.year)
+
+  maxima.filter(maximum => would_overflow(design, maximum, minutes)).map(maximum => maximum.year)
 }
 
 // The depth is spread over the full duration, as a storm's is, even if its run was shorter.
