@@ -1,60 +1,164 @@
 # Design rainfall for culverts
 
-An HTTP service on Postgres that finds each year's heaviest bursts in rain gauge records, and ranks
-culverts by how far the resulting flows exceed their capacity. SPEC.md is the brief.
+Culverts are the pipes that carry streams under roads, and they're sized for rare storms. This service
+tells a highway agency which of its culverts are too small. It estimates those storms from rain gauge
+records, and ranks the culverts by how far the resulting flows exceed their capacity.
+
+Technicians load the gauges' readings. Designers record the culverts, and save the list of undersized
+ones as a report, which a reviewer approves. They all use an HTTP API, and the data is kept in Postgres.
+SPEC.md is the brief, and NOTES.md has the finer rules. Read [Limits](#limits) before you rely on a result.
 
 ## Running it
-It needs Postgres 14 or later. Build it with `stet build`, and give it an empty database, where it
-creates its tables. It listens on HOST and PORT, which are 127.0.0.1 and 8080 unless you set them.
+To try the service, start it from this folder. `stet run` gives it a development database, and the last
+line waits until it's ready.
 
     export ADMIN_TOKEN=$(openssl rand -hex 16)
-    DATABASE_URL=postgres://user:password@localhost/culverts tmp/main &
+    stet run &
+    curl -s --retry 300 --retry-delay 1 --retry-connrefused 127.0.0.1:8080/healthz
 
-This goes from two years of daily readings to an approved report:
+For real use, run `stet build`, and start tmp/main with ADMIN_TOKEN and a DATABASE_URL such as
+`postgres://user:password@localhost/culverts`. It needs Postgres 14 or later, and creates its tables in an
+empty database. It listens on HOST and PORT, which are 127.0.0.1 and 8080 unless you set them.
+
+This example goes from an empty database to an approved report. It needs curl 7.82 or later, and GNU date.
 
 ```sh
-api() { token=$1 route=$2; shift 2; curl -s -w '\n' "127.0.0.1:8080$route" -H "Authorization: Bearer $token" "$@"; }
+api() {
+  token=$1 route=$2; shift 2
+  curl -s -w '\n' "127.0.0.1:${PORT:-8080}$route" -H "Authorization: Bearer $token" "$@"
+}
+
+# The admin gives each person an account and a token.
 hire() {
   id=$(api "$ADMIN_TOKEN" /accounts --json "{\"name\": \"$1\", \"role\": \"$2\"}" | tr -dc 0-9)
   api "$ADMIN_TOKEN" "/accounts/$id/token" -X POST | cut -d '"' -f 4
 }
 tess=$(hire Tess technician); dana=$(hire Dana designer); rex=$(hire Rex reviewer)
 
+# A technician loads two years of daily readings. The years' wettest days had 80 and 120 mm.
 api "$tess" /gauges --json '{"name": "Mill Creek", "interval_minutes": 1440}'
 {
   echo starts_at,depth_mm
-  for n in $(seq 0 730); do echo "$(date -ud "2020-01-01 +$n days" +%FT%TZ),$((n % 97)).5"; done
+  for day in $(seq 0 730); do
+    case $day in 150) depth=80 ;; 500) depth=120 ;; *) depth=0 ;; esac
+    echo "$(date -ud "2020-01-01 +$day days" +%FT%TZ),$depth"
+  done
 } | api "$tess" /gauges/1/readings -H 'Content-Type: text/csv' --data-binary @-
-api "$dana" /gauges/1/table
-api "$dana" '/gauges/1/storm?minutes=1440&return_period_years=50'  # refused: record_too_short
 
+# A designer records a culvert and saves its road's report, and a reviewer approves that.
 api "$dana" /roads --json '{"name": "Route 9"}'
 api "$dana" /culverts --json '{"road_id": 1, "gauge_id": 1, "name": "km 4", "design": {
   "capacity_m3s": 0.5, "drainage_area_ha": 216, "runoff_fraction": 0.4,
   "concentration_minutes": 1440, "return_period_years": 2}}'
-api "$dana" /culverts/1/rating
-api "$dana" /undersized
 api "$dana" /reports --json '{"road_id": 1}'
 api "$rex" /reports/1/review --json '{"decision": "approve"}'
+
+# Any of them can get the list.
+api "$dana" /undersized
 ```
 
-### Upgrading
-Don't send writes to old and new builds at the same time, since they may not take the same locks. A load's
-`Idempotency-Key` doesn't carry over from a build before 84d8016.
+The last reply is below, with line breaks added. The storm that comes every 2 years has 100 mm of rain in
+a day. That sends 1 m³/s to a culvert that carries 0.5, so it's undersized. The gauge's rainfall table
+follows the list, and refuses the storms that are too rare to estimate from two years.
 
-If a database was loaded by a build whose maxima have no `covered_minutes`, the server works its years
-out again from the stored readings before it listens. That takes a second or two for each year of
-1-minute readings, and under a tenth of that for 5-minute ones. If it's stopped, the next start carries
-on. From then on such a build won't start on that database, and one that's still running can't load
-readings.
+```json
+{"roads": [{"road": {"id": 1, "name": "Route 9"},
+  "undersized": [{"rank": 1,
+    "culvert": {"id": 1, "road_id": 1, "gauge_id": 1, "name": "km 4", "design": {
+      "capacity_m3s": 0.500, "drainage_area_ha": 216.00, "runoff_fraction": 0.400,
+      "concentration_minutes": 1440, "return_period_years": 2}},
+    "demand": {
+      "storm": {"minutes": 1440, "return_period_years": 2, "depth_mm": 100.0, "intensity_mm_per_hour": 4.2},
+      "flow_m3s": 1.000, "excess_m3s": 0.500, "percent_of_capacity": 200}}],
+  "unassessed": [], "adequate_count": 0}],
+ "gauges": [{"gauge": {"id": 1, "name": "Mill Creek", "interval_minutes": 1440},
+  "rainfall": {"excluded_years": [], "rows": [{
+    "minutes": 1440, "years_of_record": 2, "years_without_window": [],
+    "storms": [{"minutes": 1440, "return_period_years": 2, "depth_mm": 100.0, "intensity_mm_per_hour": 4.2}],
+    "refused_return_periods": [5, 10, 25, 50, 100]}]}}]}
+```
 
-A report from a build without `gaps_too_frequent` keeps its findings. If it counts a culvert as adequate
-that now has that reason, it isn't current, and can't be approved. One that was already approved stays
-approved, so look again at those whose `is_current` is false. The same goes for a report from a build
-that listed a culvert as `record_too_short` or `gauge_too_coarse`, if that one is now known to fail.
+## The method
+A gauge has a *reading* for each of its intervals, such as each hour, and a missing reading is a *gap*. A
+*storm* has a duration, a depth of rain, and a *return period*, which is the average number of years between
+storms that heavy. A duration is a whole number of readings, and a day at most.
+
+1. A year is *usable* unless more than 10% of its readings are missing, in whatever season. The others are
+   *excluded*, and listed.
+2. For a given duration, each usable year has a *maximum*, or heaviest *burst*. That's its wettest run of
+   readings that has no gap, starts in that year and lasts at most that long. But a year only *counts* for
+   that duration if it has a *whole window*, which is a run of the full length with no gap. Those that
+   don't are listed in `years_without_window`.
+3. The n years that count are ranked by their maxima. The one at rank m recurs every (n + 1) / m years
+   (Weibull). The depth of the T-year storm is read at rank (n + 1) / T, on a straight line between two
+   ranks, and rounded up to 0.1 mm. The service refuses to estimate a storm if T is more than n.
+4. A culvert's *own storm* has the return period that it's designed for. It lasts for the culvert's *time
+   of concentration*, which is how long water takes to reach it, rounded down to whole readings.
+5. The flow in m³/s is runoff fraction × mm/h × hectares / 360 (the rational method), rounded up to 0.001.
+   The depth is spread over the full duration, even if it came from shorter runs. A storm *overflows* a
+   culvert if that flow exceeds its capacity, so one that's exactly full doesn't overflow.
+
+## A culvert's verdict
+A culvert is `undersized`, `adequate`, or `unassessed` with a reason. If its gauge can't give its own storm,
+it's tried against a commoner or a longer one, which can fail it but never pass it. The first row that fits
+applies.
+
+| The culvert | The storm that's tried | If that overflows it | Otherwise |
+|-|-|-|-|
+| Its time of concentration is over a day, before rounding | None | | `longer_than_a_day` |
+| It's *quick*: that time is under one reading | The one that lasts one reading, at its own return period or n years, whichever is less | Undersized, `at_least` | `gauge_too_coarse` |
+| Its return period is more than n years | The n-year storm | Undersized, `at_least` | `record_too_short` |
+| A usable year doesn't count for its duration | Its own, which may be too light without that year | Undersized | `gaps_too_frequent` |
+| Any other, even if its gauge has excluded years | Its own | Undersized | Adequate |
+
+If n is under 2, there's no storm to try, and the last column applies. An undersized or adequate culvert comes
+with a *demand*, which has the storm, its flow and the excess over capacity. All undersized culverts are
+ranked together by that excess, and equal excesses share a rank.
+
+**A demand with `"at_least": true` is a floor.** The culvert may deserve a worse rank, and a replacement can't
+be sized from it. A quick culvert's true flow may be several times the one shown.
+
+It takes a finer gauge to settle `gauge_too_coarse`, and more years that count to settle `record_too_short`.
+For `gaps_too_frequent`, each year in `years_without_window` needs a whole window. The gauge's maxima list
+them, so for 690 minutes at an hourly gauge, ask for `GET /gauges/:id/maxima?minutes=660`.
+
+## Reading a rating
+A rating tries a culvert against the storm of every whole return period from 2 to n, whichever it was
+designed for. This one's capacity is 2.5 m³/s. It carries the 3-year storm, and overflows in the 4-year one:
+
+```json
+{"rated": {"minutes": 60, "years_of_record": 6,
+  "carries": {"storm": {"minutes": 60, "return_period_years": 3, "depth_mm": 46.7, "intensity_mm_per_hour": 46.7},
+    "flow_m3s": 2.335, "excess_m3s": -0.165, "percent_of_capacity": 94},
+  "fails_at": {"storm": {"minutes": 60, "return_period_years": 4, "depth_mm": 52.5, "intensity_mm_per_hour": 52.5},
+    "flow_m3s": 2.625, "excess_m3s": 0.125, "percent_of_capacity": 105},
+  "overflow_years": [2016], "excluded_years": [], "years_without_window": []}}
+```
+
+- `minutes` is the culvert's duration, and `years_of_record` is n, the years that count for it.
+- `carries` is the rarest of those storms that doesn't overflow it. It's null if they all do, or if
+  there are any `years_without_window`, since nothing passes on a part of the record.
+- `fails_at` is the commonest that overflows it. It's null if none does, which says nothing about
+  storms that are rarer than the record.
+- `overflow_years` are the years whose own maximum, spread over the full duration, would have overflowed
+  it. Check them against the road's record of floods. The wettest year can be heavier than the n-year
+  storm, so there can be one even if `fails_at` is null.
+- `excluded_years` and `years_without_window` weren't tried, so a flood in one of those won't be listed.
+
+So this culvert is adequate if it's designed for 2 or 3 years, and undersized for 4 or more. Ratings follow
+the readings and designs as they're stored now, and aren't in the list or in reports.
+
+A quick culvert is rated only if a one-reading storm overflows it. That may be rarer than its own, so it
+can have a rating while it's still unassessed. Its `minutes` is one reading, its `carries` is null, and its
+`fails_at` has `"at_least": true`. It may also fail in commoner storms, and have flooded in more years than
+are listed.
+
+A culvert with no rating gets `{"unrated": reason}`. That's `longer_than_a_day` as in a verdict,
+`gauge_too_coarse` if it's quick, or else `record_too_short`, since n is under 2.
 
 ## Routes
-Anyone with a token may read everything. Each write takes exactly one role.
+Anyone with a token may read everything. Each write takes exactly one role, and ADMIN_TOKEN signs in as
+the first admin.
 
 | Route | Role | What it does |
 |-|-|-|
@@ -74,7 +178,7 @@ Anyone with a token may read everything. Each write takes exactly one role.
 | `GET /ratings` | | Each `culvert` with its `rating`, with the same `?road_id=`, order and pages as `GET /culverts` |
 | `GET /undersized` | | The list by road, with its gauges' tables. `?road_id=` picks one road |
 | `POST /reports` | designer | Saves that list, for one `road_id` or, given `{}`, for all |
-| `GET /reports/:id` | | What was saved, and whether it `is_current` |
+| `GET /reports/:id` | | What was saved, and whether it `is_current`, which means that the list would still be the same |
 | `POST /reports/:id/review` | reviewer | Takes a `decision`, `approve` or `reject`, and an optional `comment` |
 | `GET /accounts`, `/gauges`, `/roads`, `/culverts?road_id=`, `/reports?status=` | | Up to 100 `items`. Send `next` back as `?after=` for more |
 
@@ -99,84 +203,28 @@ Colleagues can keep working while a report is saved or approved. A report has th
 one moment during its request. A change to readings, roads or culverts is either seen by an approval, or
 waits until that has ended, which takes a few seconds for 16,000 gauges.
 
-## The method
-1. For each duration, take each usable year's heaviest run of readings that has no gap, starts in
-   that year and lasts at most that long. A year with no whole window of that duration doesn't count.
-2. Rank the n years. The one at rank m recurs every (n + 1) / m years (Weibull). The T-year depth is
-   read at rank (n + 1) / T, on a straight line between two ranks, and rounded up to 0.1 mm.
-3. A culvert's storm lasts for its time of concentration, and has its own return period. The flow in
-   m³/s is runoff fraction × mm/h × hectares / 360 (the rational method), rounded up to 0.001. The
-   depth is spread over the full duration, even if it came from shorter runs.
-4. A culvert is undersized if that flow exceeds its capacity, whichever years its storm rests on.
-   Otherwise it's adequate, so long as its storm rests on every usable year of its gauge.
-
-A culvert that would be adequate is unassessed, with the reason `gaps_too_frequent`, if a usable year
-has no whole window of its storm's duration. Its storm leaves that year out, so it may be too light.
-Excluded years don't stop a culvert from passing.
-
-The gauge's maxima for that duration name the years to look at, in `years_without_window`. The duration
-is the time of concentration rounded down to whole readings, so for 690 minutes at an hourly gauge, ask
-for `GET /gauges/:id/maxima?minutes=660`. The culvert is assessed once each of those years has a whole
-window.
-
+## Limits
 The method has three limits:
 - Rain that fell in a gap is unknown, so a maximum can still be too low.
 - Durations that rest on different years can still be out of order, with less rain in the longer one.
   `years_without_window` lists the years that each lacks.
 - A run may go on into the next year, so rain on January 1 can count in two years.
 
-NOTES.md has the finer rules.
+## Upgrading
+Start the new build on the old database, and it brings the tables up to date. Don't send writes to old and
+new builds at the same time, since they may not take the same locks. A load's `Idempotency-Key` doesn't
+carry over from a build before 84d8016.
 
-### Known failures
-Most culverts are designed for a storm that's rarer than their n years of record can give. If n is at
-least 2 and the n-year storm already overflows such a culvert, it's undersized, since its own storm could
-be no lighter. Its demand is that of the n-year storm, with `"at_least": true`, and it's ranked by that
-excess among all the others. Otherwise it's unassessed as `record_too_short`, and it's never adequate.
+If a database was loaded by a build whose maxima have no `covered_minutes`, the server works its years
+out again from the stored readings before it listens. That takes a second or two for each year of
+1-minute readings, and under a tenth of that for 5-minute ones. If it's stopped, the next start carries
+on. From then on such a build won't start on that database, and one that's still running can't load
+readings.
 
-**An `at_least` flow is a floor.** The culvert may deserve a worse rank, and a replacement can't be sized
-from it.
-
-### Culverts that are quicker than their gauge
-If a culvert's time of concentration is under one reading, it's tried against the storm that lasts one
-reading, with the flow worked out over that whole reading. The storm has the culvert's own return period,
-or n years if that's less, and n has to be at least 2. If it overflows the culvert, that's undersized
-with `"at_least": true`, and ranked by that excess among all the others. Otherwise it's unassessed as
-`gauge_too_coarse`.
-
-This takes a shorter burst to be at least as intense, which the gauge can't show. **The true flow may be
-several times the one shown.** It takes a finer gauge to pass such a culvert, or to size its replacement.
-
-### Reading a rating
-A rating tries a culvert against the storm of every whole return period from 2 to n. This one's capacity
-is 2.5 m³/s. It carries the 3-year storm, and overflows in the 4-year one:
-
-```json
-{"rated": {"minutes": 60, "years_of_record": 6,
-  "carries": {"storm": {"minutes": 60, "return_period_years": 3, "depth_mm": 46.7, "intensity_mm_per_hour": 46.7},
-    "flow_m3s": 2.335, "excess_m3s": -0.165, "percent_of_capacity": 94},
-  "fails_at": {"storm": {"minutes": 60, "return_period_years": 4, "depth_mm": 52.5, "intensity_mm_per_hour": 52.5},
-    "flow_m3s": 2.625, "excess_m3s": 0.125, "percent_of_capacity": 105},
-  "overflow_years": [2016], "excluded_years": [], "years_without_window": []}}
-```
-
-- `minutes` is the culvert's duration, and `years_of_record` is n, the years that count for it.
-- `carries` is the rarest of those storms that doesn't overflow it. It's null if they all do, or if
-  there are any `years_without_window`, since nothing passes on a part of the record.
-- `fails_at` is the commonest that overflows it. It's null if none does, which says nothing about
-  storms that are rarer than the record.
-- `overflow_years` are the years whose own maximum, spread over the full duration, would have overflowed
-  it. Check them against the road's record of floods. The wettest year can be heavier than the n-year
-  storm, so there can be one even if `fails_at` is null.
-- `excluded_years` and `years_without_window` weren't tried, so a flood in one of those won't be listed.
-
-So this culvert is adequate if it's designed for 2 or 3 years, and undersized for 4 or more. If there's
-no storm to try, the reply is `{"unrated": reason}`, with `longer_than_a_day` or, for n under 2,
-`record_too_short`. Ratings follow the readings and designs as they're stored now, and aren't in the list
-or in reports.
-
-A culvert that's quicker than its gauge is rated only if a one-reading storm overflows it, and is otherwise
-unrated as `gauge_too_coarse`. Its `minutes` is one reading, its `carries` is null, and its `fails_at` has
-`"at_least": true`. It may also fail in commoner storms, and have flooded in more years than are listed.
+An older build's report keeps the list that it was saved with. If a culvert's verdict has since changed, the
+report isn't current, and can't be approved. That happens to a culvert that was adequate and is now
+`gaps_too_frequent`, or was `record_too_short` or `gauge_too_coarse` and is now undersized. A report that
+was already approved stays approved, so look again at those whose `is_current` is false.
 
 ## What's proved, and what's only tested
 The numbers are those of the rules in NOTES.md. A proof says that an answer is right, and not that a
