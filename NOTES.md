@@ -29,24 +29,15 @@
    least as rare as its design's, and undersized just if its `fails_at` storm is no rarer than that.
 
 ## Other rules
-- Days and years are in UTC, and a reading starts a whole number of intervals after midnight UTC.
 - A gauge's record runs from the first year with a reading to the last. The current year's future
   readings count as missing. An empty depth is the same as no reading, so a first or last year with
   only empty depths is outside the record.
-- A year is excluded if more than 10% of its readings are missing, in any season.
-- A reading is 0 to 2000 mm, from 1700 or later, and for an interval that has ended.
-- A file may name each time once, have 40 MiB, and span 1,100,000 of its gauge's intervals.
-- A gauge's loads take turns. A server has about seven under way or waiting for their gauge, and any
-  more wait too. A load has four minutes once its file has arrived.
 - A load that has been let in runs to its end, even if its client leaves or its token is revoked.
 - With `?replace=true`, an empty depth withdraws a stored reading. The old value isn't kept.
-- A window is a whole number of readings, and lasts a day at most.
 - Of a year's runs with equal totals, its maximum is the longest, and then the earliest.
 - Years with equal maxima get consecutive ranks, with the earlier first.
 - If a usable year has no whole window of a refused storm's duration, the refusal says how many of the
   usable years have one.
-- A culvert is unassessed as `longer_than_a_day` if its time of concentration is over a day before
-  rounding.
 - Ranks run across all of a list's roads. Roads that tie are in the order of their names by code point,
   so "Z" comes before "a" and "Route 10" before "Route 9".
 - Two stored names may count as the same, if an older build let them in. Such a culvert can still be
@@ -54,12 +45,6 @@
 - Gauges and roads can't be changed or removed.
 - A report is reviewed once. It's out of date when anything that it shows would now be different,
   and can then only be rejected. One that's already approved stays approved.
-- While an approval runs, every load and every change to a road or a culvert waits for it before it's
-  saved, even one for another road. If about 14 are waiting at a server, its other requests wait too.
-  Saving a report holds nobody up.
-- A review has two minutes, and any other write has longer, so that it outlasts an approval.
 - An approval, or a change to a road or a culvert, gets 401 if its token is revoked while it waits for
   the other.
 - An account has one role for good.
-- An admin can issue anyone's token, so has to be trusted. ADMIN_TOKEN can't be revoked, except by
-  restarting with another.

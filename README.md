@@ -190,25 +190,54 @@ such cell starts. A lone ditto mark (`"`) starts one.
 
 A name that another gauge, road or culvert on that road has gets 409 `name_taken`. Names are compared
 without their case or the encoding of their accents. The letters i, I, ı and İ count as one, and any run of
-Unicode white space as one space. **Other lookalikes count as different names,** such as a Latin and a
-Cyrillic A, or a name with a zero-width space in it. A name is stored and shown as it was sent.
+Unicode white space as one space. A name is stored and shown as it was sent.
 
 An error is JSON with an `error`, and often a `code` or a `field`. `GET /healthz` needs no token.
 
 A write that's repeated under the same `Idempotency-Key` header within a day gets its first reply, except
-that a token is always new. A report can list about 100,000 undersized or unassessed culverts, and
-may run out of memory with more, so then save one for each road.
+that a token is always new.
 
 Colleagues can keep working while a report is saved or approved. A report has the findings as they stood at
 one moment during its request. A change to readings, roads or culverts is either seen by an approval, or
-waits until that has ended, which takes a few seconds for 16,000 gauges.
+waits until that has ended.
 
 ## Limits
-The method has three limits:
-- Rain that fell in a gap is unknown, so a maximum can still be too low.
-- Durations that rest on different years can still be out of order, with less rain in the longer one.
+**A result can be wrong.**
+- Rain that fell in a gap is unknown, so a maximum can be too low. A culvert can pass wrongly if its worst
+  storm is in a gap or an excluded year, or if the clock splits a storm of one reading. The same rain gave
+  60% of capacity at an hourly gauge, and 120% at a 5-minute one.
+- Rounding a time of concentration down can overstate a flow. At an hourly gauge, 119 minutes gave 105% of
+  capacity, and 120 gave 53%.
+- A quick culvert's verdict assumes that a shorter burst is at least as intense, which its gauge can't show.
+  If the rain came at both ends of a reading, the true flow can be less than the `at_least` one.
+- Durations that rest on different years can be out of order, with less rain in the longer one.
   `years_without_window` lists the years that each lacks.
 - A run may go on into the next year, so rain on January 1 can count in two years.
+
+**Readings have to be checked and prepared first.**
+- Nothing flags suspect readings. A blocked gauge's year of zeros counts, a logger's 999.9 is taken as rain,
+  and a file that's cut off in its last number is loaded.
+- Days and years are in UTC, and a reading has to start a whole number of intervals after midnight UTC. So a
+  daily gauge that's read at 09:00 UTC, or an hourly one at +05:30, needs its times shifted.
+- A reading has to be 0 to 2000 mm, from 1700 or later, and for an interval that has ended.
+- A file may name each time once, have 40 MiB, and span 1,100,000 of its gauge's intervals.
+
+**Large jobs take time and memory.**
+- A gauge's loads take turns. A server has about seven under way or waiting for their gauge, and any more
+  wait too. A load has four minutes once its file has arrived.
+- A report can list about 100,000 undersized or unassessed culverts, or fewer if their names are long. It
+  may run out of memory with more, so then save one for each road.
+- An approval takes a few seconds for 16,000 gauges. Every load and every change to a road or a culvert waits
+  for it, even one for another road. If about 14 are waiting at a server, its other requests wait too. Saving
+  a report holds nobody up.
+- A review has two minutes, and any other write has longer, so that it outlasts an approval.
+
+**Tokens and names need care.**
+- An admin can issue anyone's token, and so has to be trusted.
+- ADMIN_TOKEN can't be revoked, except by restarting with another. A token from `POST /accounts/1/token`
+  signs in as the same admin, and outlives a change of ADMIN_TOKEN, until it's revoked or replaced.
+- Names that look alike can still count as different, such as those with a Latin and a Cyrillic A, or one
+  with a zero-width space in it.
 
 ## Upgrading
 Start the new build on the old database, and it brings the tables up to date. Don't send writes to old and
@@ -227,8 +256,15 @@ report isn't current, and can't be approved. That happens to a culvert that was 
 was already approved stays approved, so look again at those whose `is_current` is false.
 
 ## What's proved, and what's only tested
-The numbers are those of the rules in NOTES.md. A proof says that an answer is right, and not that a
-request will get one. These are only tested, for every rule:
+The calculations are proved: each year's maxima, which years count, a storm's depth, whether a culvert is
+adequate or undersized, its rating, and the order of the list. So is the order of some steps, such as that a
+report is checked before it's approved. The work around them is only tested: reading files, storing and
+finding data, the locks, roles and tokens, and the JSON replies. No proof says that the method suits your
+gauges, or that their readings are true.
+
+The details follow, under the numbers of the rules in NOTES.md. *Proved* means that `stet prove` has shown
+it for every input, and *tested* that `stet test --scripts` tries some. A proof says that an answer is right,
+and not that a request will get one. These are only tested, for every rule:
 - Which rows the SQL finds, saves or locks. Below, "read" means read from the database.
 - How a route turns its request into a calculation, and the result into JSON, `at_least` included.
 - A storm's `intensity_mm_per_hour` and a flow's `percent_of_capacity`, wherever they're shown.
@@ -275,8 +311,7 @@ the readings, and all estimates are made from it.
 - Proved: A quick culvert is never adequate. It's undersized just if the one-reading storm of its own
   return period overflows it, or the record's rarest if its own is too rare. It then shows that
   storm's flow, marked `at_least`. Otherwise it's `gauge_too_coarse`.
-- Assumed: That a shorter burst is at least as intense. If the rain came at both ends of a reading, that
-  can be false, and the true flow can be less than the `at_least` one.
+- Assumed: That a shorter burst is at least as intense, which can be false (see [Limits](#limits)).
 - Proved: Each road that's read gets one list, which has all of its undersized and unassessed culverts,
   and counts only the rest as adequate. The greatest excess comes first, and a rank is one more than
   the number of culverts with a greater one. Roads are in the order of their worst culverts, and then
@@ -304,15 +339,15 @@ the readings, and all estimates are made from it.
 **6. Reports**
 - Proved: A request to approve is saved only after a check that a report is current has passed. Only
   the review route can write reports as a reviewer, and only `POST /reports` as a designer.
+- Proved: An approval asks for the lock that keeps changes out before it checks its report. A load that
+  saves days has asked for the one that keeps approvals out.
 - Checked as it runs: The database refuses to change or delete a report's findings, or to record a
   second review, the author's or a non-reviewer's.
 - Only tested: The check that a report is current, that it's of the report being approved, that the saved
   status is the one that the reviewer chose, and each route's role.
 - Only tested: That a report is read at one moment, and is saved whatever colleagues write meanwhile.
-- Proved: An approval asks for the lock that keeps changes out before it checks its report. A load that
-  saves days has asked for the one that keeps approvals out.
-- Only tested: That changes to roads and culverts ask for it too, that those locks keep the two apart, and
-  that neither is refused because of the other.
+- Only tested: That changes to roads and culverts also ask for the lock that keeps approvals out, that the
+  locks keep approvals and changes apart, and that neither is refused because of the other.
 
 **7. Longer durations**
 - Proved: Whatever a year's readings are, its summary never has a lighter burst for a longer duration.
@@ -342,4 +377,4 @@ longest file that it takes, and 1,000 culverts with their ratings.
 
 src/races.tests draws changes, and the moments at which they meet a save or an approval.
 test/busy_reports.py races the built server on 16,000 gauges, and needs `psql`. How names are compared, and
-the words of a refused storm, are only tested.
+the words of a refused storm, are only tested. test/readme_example.py runs the example at the top of this page.
